@@ -1,0 +1,76 @@
+// Guards, which are conditions on the bits of a signal word.
+
+pub const word_bits = 64
+
+pub type Bit = Int where 0 <= it < word_bits
+
+pub type Guard =
+  | constant(Bool)
+  | signal(Bit)
+  | negated(Guard)
+  | both(Guard, Guard)
+  | either(Guard, Guard)
+
+pub fn is_high(word: u64, bit: Bit) -> Bool { (word >> bit) & 1 == 1 }
+
+pub fn with_bit(word: u64, bit: Bit, level: Bool) -> u64 {
+  claim is_high(result, bit) == level
+  claim every other: Bit {
+    other == bit or is_high(result, other) == is_high(word, other)
+  }
+
+  if level { word | (u64(1) << bit) } else { word & ~(u64(1) << bit) }
+}
+
+// What a guard means. The claims in every module are stated in these terms.
+pub spec fn Guard.is_true_on(self, word: u64) -> Bool {
+  match self {
+    :constant(value) => value
+    :signal(bit) => is_high(word, bit)
+    :negated(inner) => not inner.is_true_on(word)
+    :both(left, right) => left.is_true_on(word) and right.is_true_on(word)
+    :either(left, right) => left.is_true_on(word) or right.is_true_on(word)
+  }
+}
+
+pub spec fn Guard.mentions(self, bit: Bit) -> Bool {
+  match self {
+    :constant(_) => false
+    :signal(named) => named == bit
+    :negated(inner) => inner.mentions(bit)
+    :both(left, right) | :either(left, right) => left.mentions(bit) or right.mentions(bit)
+  }
+}
+
+pub fn Guard.holds(self, word: u64) -> Bool {
+  claim result == @is_true_on(word)
+
+  match self {
+    :constant(value) => value
+    :signal(bit) => is_high(word, bit)
+    :negated(inner) => not inner.holds(word)
+    :both(left, right) => left.holds(word) and right.holds(word)
+    :either(left, right) => left.holds(word) or right.holds(word)
+  }
+}
+
+// Returns a word in which just the bits that the guard names are high.
+pub fn Guard.named_bits(self) -> u64 {
+  claim every bit: Bit { is_high(result, bit) == @mentions(bit) }
+
+  match self {
+    :constant(_) => 0
+    :signal(bit) => with_bit(0, bit, true)
+    :negated(inner) => inner.named_bits()
+    :both(left, right) | :either(left, right) => left.named_bits() | right.named_bits()
+  }
+}
+
+// Two words that agree on the bits that a guard names get the same answer from it.
+pub proof fn depends_only_on_named_bits(guard: Guard, a: u64, b: u64) {
+  require every bit: Bit {
+    if guard.mentions(bit) { is_high(a, bit) == is_high(b, bit) }
+  }
+
+  claim guard.is_true_on(a) == guard.is_true_on(b)
+}
