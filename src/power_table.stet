@@ -1,0 +1,180 @@
+// The table, and the rules that hold after every change to it. A change that would break one is
+// refused. The rules about paths are in routes.stet, since a table only meets those once it's done.
+import idmap { Groups, Id, IdMap, NamedIdMap }
+import ./guard { Bit, Guard }
+import ./solver { can_hold, find_word }
+
+pub type Kind = active | sleep | off
+
+// `rank` keeps states and transitions in the order they were added, which an IdMap doesn't.
+pub data State { kind: Kind, rank: Int }
+pub data Transition { guard: Guard, rank: Int }
+
+// The name of the signal on each bit that has one.
+pub type Signals = Map<Bit, Text>
+
+pub type Refusal =
+  | signal_exists(name: Text)
+  | bit_taken(Bit)
+  | state_exists(name: Text)
+  | never_holds
+  | overlaps(rival: Id<Transition>, word: u64)
+
+pub type PowerTable {
+  pub readonly signals: Signals = Map(),
+  pub readonly states: NamedIdMap<Text, State> = NamedIdMap.new(),
+  pub readonly transitions: IdMap<Transition> = IdMap.new(),
+  pub readonly sources: Groups<State, Transition> = Groups.new(),
+  pub readonly targets: Groups<State, Transition> = Groups.new(),
+  next_rank: Int = 0,
+}
+  // No transition dangles.
+  claim @sources.joins(@states.by_id, @transitions) and @targets.joins(@states.by_id, @transitions)
+  claim every id: Id<Transition> {
+    if @transitions.has(id) {
+      @sources.owner_of(id) is not none and @targets.owner_of(id) is not none
+    }
+  }
+
+  // Every guard names only declared signals, and holds on some word.
+  claim every id: Id<Transition> {
+    if @transitions.get(id) is some(transition) {
+      names_only(transition.guard, @signals) and can_hold(transition.guard)
+    }
+  }
+
+  // No state has two transitions whose guards can both hold at once.
+  claim every a: Id<Transition> {
+    every b: Id<Transition> {
+      if a != b
+          and @transitions.has(a)
+          and @transitions.has(b)
+          and @sources.owner_of(a) == @sources.owner_of(b) {
+        not can_both_hold(@transitions.at(a).guard, @transitions.at(b).guard)
+      }
+    }
+  }
+
+pub spec fn names_only(guard: Guard, signals: Signals) -> Bool {
+  every bit: Bit {
+    if guard.mentions(bit) { signals.has(bit) }
+  }
+}
+
+pub spec fn can_both_hold(a: Guard, b: Guard) -> Bool {
+  any word: u64 { a.is_true_on(word) and b.is_true_on(word) }
+}
+
+pub fn PowerTable.new() -> PowerTable { PowerTable {} }
+
+pub fn find_signal(signals: Signals, name: Str) -> Bit? {
+  claim if result is some(bit) { signals.has(bit) }
+
+  for bit, declared in signals {
+    if declared == name { return bit }
+  }
+
+  none
+}
+
+pub fn PowerTable.source(self, id: Id<Transition>) -> Id<State> {
+  require @transitions.has(id)
+
+  @sources.owner_of(id) else panic("every transition has a source")
+}
+
+pub fn PowerTable.target(self, id: Id<Transition>) -> Id<State> {
+  require @transitions.has(id)
+
+  @targets.owner_of(id) else panic("every transition has a target")
+}
+
+pub fn PowerTable.add_signal(edit self, name: Str, bit: Bit) {
+  claim if fails { identical(self, old self) }
+
+  if find_signal(@signals, name) is not none { fail Refusal.signal_exists(name) }
+  if @signals.has(bit) { fail Refusal.bit_taken(bit) }
+  @signals[bit] = name
+}
+
+pub fn PowerTable.add_state(edit self, name: Str, kind: Kind) -> Id<State> {
+  claim if fails { identical(self, old self) }
+
+  id = @states.add(name, State { kind, rank: @next_rank }) else fail Refusal.state_exists(name)
+  @next_rank += 1
+  id
+}
+
+// Returns why a transition with this guard can't leave the state, if it can't.
+fn PowerTable.objection(self, from: Id<State>, guard: Guard) -> Refusal? {
+  claim (result is none) == @has_room_for(from, guard)
+  claim if result is some(:overlaps(rival, word)) {
+    @sources.owner_of(rival) == from
+      and @transitions.at(rival).guard.is_true_on(word)
+      and guard.is_true_on(word)
+  }
+
+  if find_word(guard) is none { return :never_holds }
+  for rival in @sources.members_of(from) {
+    if shared_word(@transitions.at(rival).guard, guard) is some(word) {
+      return :overlaps(rival, word)
+    }
+  }
+
+  none
+}
+
+fn shared_word(a: Guard, b: Guard) -> u64? {
+  claim match result {
+    some(word) => a.is_true_on(word) and b.is_true_on(word)
+    none => not can_both_hold(a, b)
+  }
+
+  find_word(:both(a, b))
+}
+
+pub spec fn PowerTable.has_room_for(self, from: Id<State>, guard: Guard) -> Bool {
+  can_hold(guard) and every rival in @sources.members_of(from) {
+    not can_both_hold(@transitions.at(rival).guard, guard)
+  }
+}
+
+pub fn PowerTable.add_transition(
+  edit self,
+  from: Id<State>,
+  to: Id<State>,
+  guard: Guard,
+) -> Id<Transition> {
+  proved require @states.has(from), @states.has(to), names_only(guard, @signals)
+
+  // A transition is only refused if it would break a rule.
+  claim succeeds == (old self).has_room_for(from, guard)
+  claim if fails { identical(self, old self) }
+  claim if succeeds {
+    @transitions.has(result)
+      and @transitions.at(result).guard == guard
+      and @sources.owner_of(result) == from
+      and @targets.owner_of(result) == to
+  }
+
+  if @objection(from, guard) is some(refusal) { fail refusal }
+  id = @transitions.add(Transition { guard, rank: @next_rank })
+  @sources.put(from, id)
+  @targets.put(to, id)
+  @next_rank += 1
+  id
+}
+
+// Returns the transition that a state takes on a signal word, or none if it stays as it is.
+pub fn PowerTable.step(self, from: Id<State>, word: u64) -> Id<Transition>? {
+  // The device never has a choice: any transition whose guard holds is the one that's returned.
+  claim every id: Id<Transition> {
+    (result == id) == (@sources.owner_of(id) == from and @transitions.at(id).guard.is_true_on(word))
+  }
+
+  for id in @sources.members_of(from) {
+    if @transitions.at(id).guard.holds(word) { return id }
+  }
+
+  none
+}
