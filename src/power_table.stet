@@ -1,7 +1,7 @@
 // The table, and the rules that hold after every change to it. A change that would break one is
 // refused. The rules about paths are in routes.stet, since a table only meets those once it's done.
 import idmap { Groups, Id, IdMap, NamedIdMap }
-import ./guard { Bit, Guard }
+import ./guard { Bit, Guard, is_high }
 import ./solver { can_hold, find_word }
 
 pub type Kind = active | sleep | off
@@ -16,6 +16,7 @@ pub type Signals = Map<Bit, Text>
 pub type Refusal =
   | signal_exists(name: Text)
   | bit_taken(Bit)
+  | signal_in_use(bit: Bit, user: Id<Transition>)
   | state_exists(name: Text)
   | never_holds
   | overlaps(rival: Id<Transition>, word: u64)
@@ -163,6 +164,64 @@ pub fn PowerTable.add_transition(
   @targets.put(to, id)
   @next_rank += 1
   id
+}
+
+pub fn PowerTable.remove_signal(edit self, bit: Bit) {
+  claim fails == any id: Id<Transition> {
+    (old @transitions).get(id) is some(transition) and transition.guard.mentions(bit)
+  }
+
+  claim if fails { identical(self, old self) } else { not @signals.has(bit) }
+
+  for id in @transitions.ids() {
+    if is_high(@transitions.at(id).guard.named_bits(), bit) { fail Refusal.signal_in_use(bit, id) }
+  }
+
+  _ = @signals.swap_remove(bit)
+}
+
+pub fn PowerTable.remove_transition(edit self, id: Id<Transition>) {
+  claim identical(@states, old @states)
+  claim every other: Id<Transition> {
+    if other == id {
+      not @transitions.has(other)
+    } else {
+      identical(@transitions.get(other), (old @transitions).get(other))
+        and @sources.owner_of(other) == (old @sources).owner_of(other)
+        and @targets.owner_of(other) == (old @targets).owner_of(other)
+    }
+  }
+
+  _ = @sources.remove_member(id)
+  _ = @targets.remove_member(id)
+  _ = @transitions.remove(id)
+}
+
+// Returns true if the transition leaves the state or leads to it.
+pub fn PowerTable.touches(self, id: Id<Transition>, state: Id<State>) -> Bool {
+  @sources.owner_of(id) == state or @targets.owner_of(id) == state
+}
+
+pub fn PowerTable.remove_state(edit self, state: Id<State>) {
+  // The state's own transitions go with it, and no others do.
+  claim not @states.has(state)
+  claim every id: Id<Transition> {
+    @transitions.has(id) == ((old @transitions).has(id) and not (old self).touches(id, state))
+  }
+
+  while (@sources.members_of(state).last() else @targets.members_of(state).last()) is some(id) {
+    invariant every other: Id<Transition> {
+      if @transitions.has(other) {
+        (old @transitions).has(other) and @touches(other, state) == (old self).touches(other, state)
+      } else {
+        not (old @transitions).has(other) or (old self).touches(other, state)
+      }
+    }
+
+    @remove_transition(id)
+  }
+
+  _ = @states.remove(state)
 }
 
 // Returns the transition that a state takes on a signal word, or none if it stays as it is.

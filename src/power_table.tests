@@ -30,3 +30,29 @@ test "a guard that can never hold is refused" {
   var (power, on, off) = sample()
   expect power.add_transition(on, off, :both(:signal(0), :negated(:signal(0)))) fails :never_holds
 }
+
+test "a signal can't be removed while a guard names it" {
+  var (power, on, off) = sample()
+  user = power.add_transition(on, off, :negated(:signal(0)))
+  expect power.remove_signal(0) fails Refusal.signal_in_use(0, user)
+  power.remove_signal(1)
+  power.remove_transition(user)
+  power.remove_signal(0)
+  expect power.signals.is_empty()
+}
+
+test "a removed state takes its transitions with it, and frees their guards" {
+  var (power, on, off) = sample()
+  nap = power.add_state("nap", :sleep)
+  _ = power.add_transition(on, nap, :signal(0))
+  _ = power.add_transition(nap, nap, :signal(0))
+  _ = power.add_transition(nap, off, :negated(:signal(0)))
+  kept = power.add_transition(off, on, :signal(0))
+  power.remove_state(nap)
+  expect power.transitions.ids() == [kept]
+
+  // The new state may reuse the old one's slot, but gets none of its links.
+  again = power.add_state("nap", :sleep)
+  expect power.step(again, 1) is none
+  _ = power.add_transition(on, off, :signal(0))
+}
