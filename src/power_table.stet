@@ -90,6 +90,16 @@ pub fn PowerTable.target(self, id: Id<Transition>) -> Id<State> {
   @targets.owner_of(id) else panic("every transition has a target")
 }
 
+pub fn PowerTable.states_in_order(self) -> List<Id<State>> {
+  claim every state: Id<State> { result.has(state) == @states.has(state) }
+
+  @states.by_id.ids().sorted_by(state => @states.at(state).rank)
+}
+
+pub fn PowerTable.in_order(self, ids: [Id<Transition>]) -> List<Id<Transition>> {
+  ids.sorted_by(id => @transitions.at(id).rank)
+}
+
 pub fn PowerTable.add_signal(edit self, name: Str, bit: Bit) {
   claim if fails { identical(self, old self) }
 

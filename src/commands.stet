@@ -1,0 +1,65 @@
+// What can be typed at the shell. Names aren't looked up here.
+import ./guard { Bit, word_bits }
+import ./power_table { Kind }
+import ./syntax { Mistake, is_name }
+
+// `guard` has the tokens after `when`, if there is one.
+pub data Arrow { from: Str, to: Str, guard: [Str]? }
+
+// A line that a table's text can have.
+pub type Declaration =
+  | signal(name: Str, bit: Bit)
+  | state(name: Str, kind: Kind)
+  | transition(Arrow)
+
+pub type Removal = signal(name: Str) | state(name: Str) | transition(Arrow)
+
+pub type Command = declare(Declaration) | remove(Removal)
+
+pub table Verb | operands: Str             | summary: Str {
+  signal       | "NAME BIT"                | "name a bit of the signal word, from 0 to 63"
+  state        | "NAME active|sleep|off"   | "add a state"
+  transition   | "FROM -> TO [when GUARD]" | "add a transition"
+  remove       | "signal NAME | state NAME | transition FROM -> TO [when GUARD]" | "remove it"
+}
+
+// Returns none for a line that has no tokens.
+pub fn parse(tokens: [Str]) -> Command? {
+  first = try tokens.first()
+  verb = Verb.from_name(first)
+    else fail Mistake { message: "there's no command \"{first}\"; try help" }
+  parse_operands(verb, tokens[1..])
+    else fail Mistake { message: "usage: {verb.name} {verb.operands}" }
+}
+
+// Returns none if the operands don't have the shape that the verb needs.
+fn parse_operands(verb: Verb, operands: [Str]) -> Command? {
+  match (verb, operands) {
+    (:signal, [name, bit]) => :declare(:signal(new_name(name), parse_bit(bit)))
+    (:state, [name, kind]) => :declare(:state(new_name(name), try Kind.from_name(kind)))
+    (:transition, _) => :declare(:transition(try parse_arrow(operands)))
+    (:remove, ["signal", name]) => :remove(:signal(name))
+    (:remove, ["state", name]) => :remove(:state(name))
+    (:remove, ["transition", ..]) => :remove(:transition(try parse_arrow(operands[1..])))
+    else => none
+  }
+}
+
+fn parse_arrow(tokens: [Str]) -> Arrow? {
+  match tokens {
+    [from, "->", to] => Arrow { from, to, guard: none }
+    [from, "->", to, "when", ..] => Arrow { from, to, guard: tokens[4..] }
+    else => none
+  }
+}
+
+fn new_name(token: Str) -> Str {
+  if is_name(token) { return token }
+  rule = "letters, digits and _, doesn't start with a digit, and isn't true or false"
+  fail Mistake { message: "\"{token}\" can't be a name: a name has {rule}" }
+}
+
+fn parse_bit(token: Str) -> Bit {
+  if token.to_int() is some(number) and Bit.of(number) is some(bit) { return bit }
+  fail syntax.unexpected("a bit from 0 to {word_bits - 1}", token)
+}

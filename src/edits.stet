@@ -1,0 +1,121 @@
+// Makes the change that a command asks for, or says why it can't.
+import idmap { Id }
+import ./commands { Arrow, Declaration, Removal }
+import ./guard { Guard }
+import ./guard_text { signal_named }
+import ./power_table { PowerTable, Refusal, State, Transition, names_only }
+import ./syntax { Mistake, tokens_of }
+import ./table_text
+
+pub data BadLine { number: Int, message: Text }
+
+pub fn declare(edit power: PowerTable, declaration: Declaration) {
+  claim if fails { identical(power, old power) }
+
+  {
+    match declaration {
+      :signal(name, bit) => power.add_signal(name, bit)
+      :state(name, kind) => _ = power.add_state(name, kind)
+      :transition(arrow) => {
+        from = state_named(power, arrow.from)
+        to = state_named(power, arrow.to)
+        _ = power.add_transition(from, to, guard_of(power, arrow))
+      }
+    }
+  } catch Refusal(refusal) {
+    fail explain(power, refusal)
+  }
+}
+
+// Returns the transitions that were removed, as text, so that they can be typed in again.
+pub fn remove(edit power: PowerTable, removal: Removal) -> List<Text> {
+  claim if fails { identical(power, old power) }
+
+  match removal {
+    :signal(name) => {
+      bit = signal_named(power.signals, name)
+      power.remove_signal(bit) catch refusal { fail explain(power, refusal) }
+      []
+    }
+    :state(name) => {
+      state = state_named(power, name)
+      doomed = power.in_order(power.transitions.ids().filter(id => power.touches(id, state)))
+      removed = doomed.map(id => table_text.transition(power, id))
+      power.remove_state(state)
+      removed
+    }
+    :transition(arrow) => {
+      id = transition_named(power, arrow)
+      removed = table_text.transition(power, id)
+      power.remove_transition(id)
+      [removed]
+    }
+  }
+}
+
+// Builds the table that a text describes, which needn't be finished.
+pub fn read_table(text: Str) -> PowerTable {
+  var power = PowerTable.new()
+  for index, line in text.lines() {
+    {
+      match commands.parse(tokens_of(line)) {
+        none => {}
+        some(:declare(declaration)) => declare(edit power, declaration)
+        some(_) => fail Mistake { message: "a table has only signal, state and transition lines" }
+      }
+    } catch mistake {
+      fail BadLine { number: index + 1, message: mistake.message }
+    }
+  }
+
+  power
+}
+
+pub fn state_named(power: PowerTable, name: Str) -> Id<State> {
+  claim if succeeds { power.states.has(result) }
+
+  power.states.find(name) else fail Mistake { message: "there's no state named {name}" }
+}
+
+fn guard_of(power: PowerTable, arrow: Arrow) -> Guard {
+  claim if succeeds { names_only(result, power.signals) }
+
+  tokens = arrow.guard else return :constant(true)
+  guard_text.parse(tokens, power.signals)
+}
+
+// The guard is only needed if several transitions join the two states.
+fn transition_named(power: PowerTable, arrow: Arrow) -> Id<Transition> {
+  from = state_named(power, arrow.from)
+  to = state_named(power, arrow.to)
+  var matches = power.sources.members_of(from).filter(id => power.target(id) == to)
+  var wanted = "{arrow.from} -> {arrow.to}"
+  if arrow.guard is not none {
+    guard = guard_text.format(guard_of(power, arrow), power.signals)
+    matches.retain(id => table_text.guard_of(power, id) == guard)
+    wanted += " when {guard}"
+  }
+
+  match matches {
+    [id] => id
+    [] => fail Mistake { message: "there's no transition {wanted}" }
+    else => fail Mistake {
+      message: "{matches.size} transitions go {wanted}; add \"when GUARD\" to say which",
+    }
+  }
+}
+
+fn explain(power: PowerTable, refusal: Refusal) -> Mistake {
+  message = match refusal {
+    :signal_exists(name) => "there's already a signal named {name}"
+    :bit_taken(bit) => "bit {bit} is already {table_text.signal_name(power, bit)}"
+    :signal_in_use(bit, user) =>
+      "{table_text.signal_name(power, bit)} is used by {table_text.transition(power, user)}"
+    :state_exists(name) => "there's already a state named {name}"
+    :never_holds => "that guard can never hold"
+    :overlaps(rival, word) =>
+      "overlaps {table_text.transition(power, rival)}: both hold on {table_text.word(power, word)}"
+  }
+
+  Mistake { message }
+}

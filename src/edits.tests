@@ -1,0 +1,80 @@
+const sample = """
+  signal button 0
+  signal lid 5
+
+  state on active
+  state nap sleep
+  state off off
+
+  transition on -> nap when !lid & !button
+  transition on -> off when button
+  transition nap -> on when lid
+  transition nap -> on when button & !lid
+  transition off -> on
+
+  """
+
+// Returns what was removed, or why the line was refused.
+fn run(edit power: PowerTable, line: Str) -> Text {
+  {
+    match commands.parse(tokens_of(line)) {
+      some(:declare(declaration)) => {
+        declare(edit power, declaration)
+        ""
+      }
+      some(:remove(removal)) => remove(edit power, removal).join("; ")
+      else => panic("the line should change the table")
+    }
+  } catch mistake {
+    mistake.message
+  }
+}
+
+expect table_text.format(read_table(sample)) == sample
+expect table_text.format(read_table("# nothing yet\r\n\r\n")) == ""
+expect read_table("state a off\nremove state a") fails BadLine { number: 2, .. }
+
+test "a refused line says why, and changes nothing" {
+  var power = read_table(sample)
+  for (line, reason) in [
+    ("signal lid 1", "there's already a signal named lid"),
+    ("signal timer 5", "bit 5 is already lid"),
+    ("signal timer 64", `expected a bit from 0 to 63, but found "64"`),
+    ("state nap off", "there's already a state named nap"),
+    ("state deep asleep", "usage: state NAME active|sleep|off"),
+    ("transition on nap", "usage: transition FROM -> TO [when GUARD]"),
+    ("transition on -> deep", "there's no state named deep"),
+    ("transition on -> on when timer", "there's no signal named timer"),
+    ("transition on -> on when lid & !lid", "that guard can never hold"),
+    (
+      "transition on -> on when lid",
+      "overlaps on -> off when button: both hold on 0x21 (button, lid)",
+    ),
+    ("transition off -> off", "overlaps off -> on: both hold on 0x0 (no signals)"),
+    ("remove signal lid", "lid is used by on -> nap when !lid & !button"),
+    ("remove transition nap -> off", "there's no transition nap -> off"),
+    ("remove transition on -> off when lid", "there's no transition on -> off when lid"),
+    ("remove transition nap -> on", `2 transitions go nap -> on; add "when GUARD" to say which`),
+    ("add state", `there's no command "add"; try help`),
+  ] {
+    expect run(edit power, line) == reason
+    expect table_text.format(power) == sample
+  }
+
+  expect run(edit power, each("signal true 1", "state 3v3 off")).contains("can't be a name")
+}
+
+test "a transition is picked by its guard, however that's spaced" {
+  var power = read_table(sample)
+  expect run(edit power, "remove transition nap->on when (button&&!lid)")
+    == "nap -> on when button & !lid"
+  expect run(edit power, "remove transition nap -> on") == "nap -> on when lid"
+  expect run(edit power, "remove transition off -> on when true") == "off -> on"
+}
+
+test "a removal leaves the rest in order" {
+  var power = read_table(sample)
+  expect run(edit power, "remove state on").split(';').count() == 5
+  expect run(edit power, "remove signal button") == ""
+  expect table_text.format(power) == "signal lid 5\n\nstate nap sleep\nstate off off\n"
+}
