@@ -10,7 +10,7 @@ pub spec fn has_path(power: PowerTable, state: Id<State>, goal: Kind) -> Bool {
   any steps: Steps { has_path_within(power, state, goal, steps.count) }
 }
 
-spec fn has_path_within(power: PowerTable, state: Id<State>, goal: Kind, steps: Int) -> Bool {
+pub spec fn has_path_within(power: PowerTable, state: Id<State>, goal: Kind, steps: Int) -> Bool {
   decreases steps
 
   if not power.states.has(state) { return false }

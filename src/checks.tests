@@ -1,0 +1,27 @@
+import ./edits { read_table }
+
+fn summary_of(text: Str, max_names: Size = 9) -> Text {
+  power = read_table(text)
+  examine(power).summary(power, max_names)
+}
+
+const states = "signal lid 0\nstate on active\nstate nap sleep\nstate deep sleep\nstate off off\n"
+
+expect summary_of("") == "unfinished: no active state; no off state"
+expect summary_of("state on active") == "unfinished: no off state"
+expect summary_of("state off off") == "unfinished: no active state"
+
+expect summary_of(states, 2)
+  == "unfinished: no wake path from nap, deep; no path to off from on, nap and 1 more"
+
+test "a sleep that can only be left by turning off has no wake path" {
+  cold_boot = states + """
+    transition on -> off
+    transition off -> on
+    transition nap -> on
+    transition deep -> off when lid
+
+    """
+  expect summary_of(cold_boot) == "unfinished: no wake path from deep"
+  expect summary_of(cold_boot + "transition deep -> nap when !lid").starts_with("ok: ")
+}
