@@ -14,22 +14,26 @@ pub type Declaration =
 
 pub type Removal = signal(name: Str) | state(name: Str) | transition(Arrow)
 
-pub type Command = declare(Declaration) | remove(Removal)
+pub type Command = declare(Declaration) | remove(Removal) | check | write | quit
 
 pub table Verb | operands: Str             | summary: Str {
   signal       | "NAME BIT"                | "name a bit of the signal word, from 0 to 63"
   state        | "NAME active|sleep|off"   | "add a state"
   transition   | "FROM -> TO [when GUARD]" | "add a transition"
   remove       | "signal NAME | state NAME | transition FROM -> TO [when GUARD]" | "remove it"
+  check        | ""                        | "list all that keeps the table from being written"
+  write        | ""                        | "write out the finished table"
+  quit         | ""                        | "leave the shell"
 }
+
+pub fn Verb.usage(self) -> Text { "{@name} {@operands}".trim_end() }
 
 // Returns none for a line that has no tokens.
 pub fn parse(tokens: [Str]) -> Command? {
   first = try tokens.first()
   verb = Verb.from_name(first)
     else fail Mistake { message: "there's no command \"{first}\"; try help" }
-  parse_operands(verb, tokens[1..])
-    else fail Mistake { message: "usage: {verb.name} {verb.operands}" }
+  parse_operands(verb, tokens[1..]) else fail Mistake { message: "usage: {verb.usage()}" }
 }
 
 // Returns none if the operands don't have the shape that the verb needs.
@@ -41,6 +45,9 @@ fn parse_operands(verb: Verb, operands: [Str]) -> Command? {
     (:remove, ["signal", name]) => :remove(:signal(name))
     (:remove, ["state", name]) => :remove(:state(name))
     (:remove, ["transition", ..]) => :remove(:transition(try parse_arrow(operands[1..])))
+    (:check, []) => :check
+    (:write, []) => :write
+    (:quit, []) => :quit
     else => none
   }
 }
