@@ -14,15 +14,22 @@ pub type Declaration =
 
 pub type Removal = signal(name: Str) | state(name: Str) | transition(Arrow)
 
-pub type Command = declare(Declaration) | remove(Removal) | check | write | quit
+// A command that only looks at the table. Each of `inputs` is a signal's name or a number.
+pub type Question = show | path(state: Str) | step(state: Str, inputs: [Str]) | help
+
+pub type Command = declare(Declaration) | remove(Removal) | ask(Question) | check | write | quit
 
 pub table Verb | operands: Str             | summary: Str {
   signal       | "NAME BIT"                | "name a bit of the signal word, from 0 to 63"
   state        | "NAME active|sleep|off"   | "add a state"
   transition   | "FROM -> TO [when GUARD]" | "add a transition"
-  remove       | "signal NAME | state NAME | transition FROM -> TO [when GUARD]" | "remove it"
+  remove       | "signal NAME | state NAME | transition FROM -> TO [when GUARD]" | "remove it, and a state's transitions too"
+  show         | ""                        | "print the table as it stands"
+  path         | "STATE"                   | "print a state's shortest paths to an active state and to off"
+  step         | "STATE [SIGNAL|WORD]..."  | "say where a state goes when just those bits are high"
   check        | ""                        | "list all that keeps the table from being written"
   write        | ""                        | "write out the finished table"
+  help         | ""                        | "print this list"
   quit         | ""                        | "leave the shell"
 }
 
@@ -45,6 +52,10 @@ fn parse_operands(verb: Verb, operands: [Str]) -> Command? {
     (:remove, ["signal", name]) => :remove(:signal(name))
     (:remove, ["state", name]) => :remove(:state(name))
     (:remove, ["transition", ..]) => :remove(:transition(try parse_arrow(operands[1..])))
+    (:show, []) => :ask(:show)
+    (:path, [state]) => :ask(:path(state))
+    (:step, [state, ..]) => :ask(:step(state, operands[1..]))
+    (:help, []) => :ask(:help)
     (:check, []) => :check
     (:write, []) => :write
     (:quit, []) => :quit

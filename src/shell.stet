@@ -1,8 +1,9 @@
 // Runs commands. Answers and tables go to standard output, and remarks to standard error, so that
 // `write` can be redirected to a file.
 import io
+import ./answers
 import ./checks { examine, is_finished }
-import ./commands { Command }
+import ./commands
 import ./edits
 import ./power_table { PowerTable }
 import ./syntax { Mistake, tokens_of }
@@ -34,6 +35,7 @@ pub fn Shell.run(edit self, line: Str) {
       for removed in edits.remove(edit @power, removal) { io.print_error("removed {removed}") }
       @note_change()
     }
+    :ask(question) => io.write_stdout(answers.answer(@power, question))
     :check => print_line(require_finished(@power))
     :write => @write()
     :quit => @has_quit = true
