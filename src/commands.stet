@@ -17,7 +17,13 @@ pub type Removal = signal(name: Str) | state(name: Str) | transition(Arrow)
 // A command that only looks at the table. Each of `inputs` is a signal's name or a number.
 pub type Question = show | path(state: Str) | step(state: Str, inputs: [Str]) | help
 
-pub type Command = declare(Declaration) | remove(Removal) | ask(Question) | check | write | quit
+pub type Command =
+  | declare(Declaration)
+  | remove(Removal)
+  | ask(Question)
+  | check
+  | write(should_overwrite: Bool)
+  | quit
 
 pub table Verb | operands: Str             | summary: Str {
   signal       | "NAME BIT"                | "name a bit of the signal word, from 0 to 63"
@@ -28,7 +34,8 @@ pub table Verb | operands: Str             | summary: Str {
   path         | "STATE"                   | "print a state's shortest paths to an active state and to off"
   step         | "STATE [SIGNAL|WORD]..."  | "say where a state goes when just those bits are high"
   check        | ""                        | "list all that keeps the table from being written"
-  write        | ""                        | "write out the finished table"
+  write        | ""                        | "save the finished table to FILE, or print it if there's none"
+  overwrite    | ""                        | "write it, even if something else has changed the file"
   help         | ""                        | "print this list"
   quit         | ""                        | "leave the shell"
 }
@@ -57,7 +64,8 @@ fn parse_operands(verb: Verb, operands: [Str]) -> Command? {
     (:step, [state, ..]) => :ask(:step(state, operands[1..]))
     (:help, []) => :ask(:help)
     (:check, []) => :check
-    (:write, []) => :write
+    (:write, []) => :write(false)
+    (:overwrite, []) => :write(true)
     (:quit, []) => :quit
     else => none
   }

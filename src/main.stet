@@ -1,13 +1,29 @@
-// power-table: a shell for building a device's power-state table.
+// power-table [FILE]
 import cli
+import file_changes
 import io
+import ./destination { Destination }
+import ./edits { BadLine }
+import ./power_table { PowerTable }
 import ./shell { Shell }
 import ./syntax { Mistake }
 
 // A shell for building a device's power-state table. Type help in it to see its commands.
-data Options {}
+data Options {
+  file: cli.File?,  // the table to start from, if it exists, and where write saves it
+}
 
-Options is cli.Cli
+Options is cli.Cli { file as "FILE" }
+
+// Files only change by way of a function whose callers prove that the table is finished.
+claim never uses files except [files.read, Destination.write]
+
+fn open_shell(file: cli.File?) -> Shell {
+  named = file else return Shell.new(PowerTable.new(), :standard_output)
+  seen = file_changes.snapshot(named.path())
+  text = if seen.bytes is some(bytes) { bytes.utf8_lossy() } else { "" }
+  Shell.new(edits.read_table(text.trim_prefix("\u{feff}")), :file(named.path(), seen))
+}
 
 // Runs the lines of standard input, and goes on after one that's refused. Returns 1 if any was.
 fn run_plain_lines(edit shell: Shell) -> u8 {
@@ -24,8 +40,19 @@ fn run_plain_lines(edit shell: Shell) -> u8 {
   exit_code
 }
 
+fn run(options: Options) -> u8 {
+  var shell = open_shell(options.file)
+  run_plain_lines(edit shell)
+}
+
 fn main() -> u8 {
-  _ = cli.read<Options>("power-table") catch e { return cli.report(e) }
-  var shell = Shell.new()
-  run_plain_lines(edit shell) catch e { io.report(2, "power-table: {e}") }
+  options = cli.read<Options>("power-table") catch e { return cli.report(e) }
+  run(options) catch failure {
+    io.print_error(match failure {
+      BadLine(bad) => "power-table: line {bad.number} of the file: {bad.message}"
+      io.Error(e) => "power-table: {e}"
+    })
+
+    2
+  }
 }

@@ -1,5 +1,8 @@
 // These tests run the real main on a simulated machine.
-import server/scenarios { CommandResult, run_command }
+import server/scenarios {
+  CommandResult, becomes_true, check_all_or_nothing, check_concurrent, read_file, run_command,
+  start_command, write_file,
+}
 
 const lamp = """
   signal button 0
@@ -52,5 +55,83 @@ test "a refused line is reported, and the rest still run" with scenarios {
     result = run_command("", input: "write it\n" + lamp + "write")
     expect result.exit_code == 1 and result.stdout == lamp
     expect result.stderr.starts_with("error: line 1: usage: write\n")
+  })
+}
+
+const header = "# Written by power-table, which doesn't keep comments.\n\n"
+
+test "a file is created, read back and written again" with scenarios {
+  with_tool(() => {
+    expect run_command("t", input: lamp + "write").exit_code == 0
+    expect read_file("t") == header + lamp
+    expect run_command("t", input: "show") == CommandResult { stdout: lamp }
+    expect run_command("t", input: "write\ntransition off -> on\nwrite").exit_code == 0
+    expect read_file("t") == header + lamp + "transition off -> on\n"
+  })
+}
+
+test "an unfinished table never replaces the file" with scenarios {
+  with_tool(() => {
+    write_file("t", lamp)
+    expect run_command("t", input: "state nap sleep\n" + each("write", "overwrite")).exit_code == 1
+    expect read_file("t") == lamp
+  })
+}
+
+test "a file from another editor is read, even if it's unfinished" with scenarios {
+  with_tool(() => {
+    write_file("t", "\u{feff}state on active # fully on\r\n")
+    expect run_command("t", input: "show") == CommandResult { stdout: "state on active\n" }
+  })
+}
+
+test "a file that breaks a rule isn't opened" with scenarios {
+  with_tool(() => {
+    write_file("t", lamp + "transition on -> on")
+    reason = "overlaps on -> off when button: both hold on 0x1 (button)"
+    expect run_command("t", input: "overwrite")
+      == CommandResult { exit_code: 2, stderr: "power-table: line 7 of the file: {reason}\n" }
+  })
+}
+
+test "the shell stays open if the file can't be saved" with scenarios {
+  with_tool(() => {
+    result = run_command("no_folder/t", input: lamp + "write\nshow")
+    expect result.exit_code == 1 and result.stdout == lamp
+    expect result.stderr.contains("error: line 7: not written: ")
+  })
+}
+
+test "someone else's change to the file is only replaced by overwrite" with scenarios {
+  with_tool(() => {
+    shell = start_command("t")
+    shell.type_text(lamp)
+    expect becomes_true(1s, () => shell.stderr().contains(all_well))
+    write_file("t", "# theirs")
+    shell.type_text("write\n")
+    expect becomes_true(1s, () => shell.stderr().contains("the file has changed"))
+    expect read_file("t") == "# theirs"
+    shell.type_text("overwrite\nquit\n")
+    expect shell.wait_for_exit(1s) == 1 and read_file("t") == header + lamp
+  })
+}
+
+test "of two shells on one file, neither loses the other's change" with scenarios {
+  with_tool(() => {
+    write_file("t", lamp)
+    check_concurrent(
+      "t",
+      "t",
+      busy: ["the file has changed"],
+      first_input: "signal a 1\nwrite",
+      second_input: "signal b 2\nwrite",
+    )
+  })
+}
+
+test "whatever fails during a write, the file is the old table or the new one" with scenarios {
+  with_tool(() => {
+    write_file("t", lamp + "signal lid 1")
+    check_all_or_nothing("t", input: "write")
   })
 }

@@ -4,21 +4,24 @@ import io
 import ./answers
 import ./checks { examine, is_finished }
 import ./commands
+import ./destination { Destination }
 import ./edits
 import ./power_table { PowerTable }
 import ./syntax { Mistake, tokens_of }
-import ./table_text
 
 // How many stranded states are named after a change. `check` names them all.
 const names_in_a_remark = 6
 
 pub type Shell {
   pub readonly power: PowerTable,
+  destination: Destination,
   pub readonly has_unwritten_changes: Bool = false,
   pub readonly has_quit: Bool = false,
 }
 
-pub fn Shell.new() -> Shell { Shell { power: PowerTable.new() } }
+pub fn Shell.new(take power: PowerTable, take destination: Destination) -> Shell {
+  Shell { power, destination }
+}
 
 // Fails with a Mistake if the line is refused, and with an io.Error if its output is lost.
 pub fn Shell.run(edit self, line: Str) {
@@ -36,8 +39,8 @@ pub fn Shell.run(edit self, line: Str) {
       @note_change()
     }
     :ask(question) => io.write_stdout(answers.answer(@power, question))
-    :check => print_line(require_finished(@power))
-    :write => @write()
+    :check => io.write_stdout("{require_finished(@power)}\n")
+    :write(should_overwrite) => @write(should_overwrite)
     :quit => @has_quit = true
   }
 }
@@ -51,12 +54,12 @@ pub fn Shell.report_status(self) {
   io.print_error(examine(@power).summary(@power, names_in_a_remark))
 }
 
-fn Shell.write(edit self) {
+fn Shell.write(edit self, should_overwrite: Bool) {
   _ = require_finished(@power) catch mistake {
     fail Mistake { message: "not written, as the table is {mistake.message}" }
   }
 
-  print_finished(@power)
+  @destination.write(@power, should_overwrite)
   @has_unwritten_changes = false
 }
 
@@ -68,11 +71,3 @@ fn require_finished(power: PowerTable) -> Text {
   if not findings.are_clear() { fail Mistake { message: findings.summary(power) } }
   findings.summary(power)
 }
-
-fn print_finished(power: PowerTable) {
-  proved require is_finished(power)
-
-  io.write_stdout(table_text.format(power))
-}
-
-fn print_line(line: Str) { io.write_stdout("{line}\n") }

@@ -29,6 +29,13 @@ expect_exit 1 "${lamp}state nap sleep\nwrite\n"
 expect_text err 'no wake path from nap'
 test ! -s out
 
+expect_exit 0 "${lamp}write\n" lamp.power
+expect_exit 0 'show\n' lamp.power
+diff expected out
+
+mkdir folder
+expect_exit 2 '' folder
+
 # Bytes that aren't text are refused, and never reach the terminal.
 expect_exit 1 '\033[2J\377\n'
 expect_text err 'no command "\x1b"'
