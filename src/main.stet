@@ -2,8 +2,10 @@
 import cli
 import file_changes
 import io
+import terminal
 import ./destination { Destination }
 import ./edits { BadLine }
+import ./interactive
 import ./power_table { PowerTable }
 import ./shell { Shell }
 import ./syntax { Mistake }
@@ -28,7 +30,7 @@ fn open_shell(file: cli.File?) -> Shell {
 // Runs the lines of standard input, and goes on after one that's refused. Returns 1 if any was.
 fn run_plain_lines(edit shell: Shell) -> u8 {
   var input = io.stdin(), number = 0, exit_code: u8 = 0
-  while not shell.has_quit and input.read_line() is some(line) {
+  while not shell.wants_to_quit and input.read_line() is some(line) {
     number += 1
     shell.run(line.utf8_lossy()) catch Mistake(mistake) {
       io.print_error("error: line {number}: {mistake.message}")
@@ -42,7 +44,9 @@ fn run_plain_lines(edit shell: Shell) -> u8 {
 
 fn run(options: Options) -> u8 {
   var shell = open_shell(options.file)
-  run_plain_lines(edit shell)
+  if not Terminal.is_terminal(:input) { return run_plain_lines(edit shell) }
+  interactive.run(edit shell) catch terminal.NoTerminal(_) { return run_plain_lines(edit shell) }
+  0
 }
 
 fn main() -> u8 {
@@ -50,7 +54,7 @@ fn main() -> u8 {
   run(options) catch failure {
     io.print_error(match failure {
       BadLine(bad) => "power-table: line {bad.number} of the file: {bad.message}"
-      io.Error(e) => "power-table: {e}"
+      else => "power-table: {failure}"
     })
 
     2

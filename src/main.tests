@@ -1,7 +1,8 @@
 // These tests run the real main on a simulated machine.
+import extra/tui
 import server/scenarios {
-  CommandResult, becomes_true, check_all_or_nothing, check_concurrent, read_file, run_command,
-  start_command, write_file,
+  CommandResult, HostProcess, becomes_true, check_all_or_nothing, check_concurrent, read_file,
+  run_command, start_command, write_file,
 }
 
 const lamp = """
@@ -133,5 +134,76 @@ test "whatever fails during a write, the file is the old table or the new one" w
   with_tool(() => {
     write_file("t", lamp + "signal lid 1")
     check_all_or_nothing("t", input: "write")
+  })
+}
+
+fn screen(process: HostProcess) -> Text {
+  var pane = tui.Pane.new(80, 24, 0)
+  _ = pane.push(process.terminal_output().bytes)
+  pane.frame(0).text()
+}
+
+// Types the keys, and waits for the screen to show the text.
+fn press(process: HostProcess, keys: Str, expected: Str) {
+  process.type_text(keys)
+  expect becomes_true(1s, () => screen(process).contains(expected))
+}
+
+fn start_at_terminal() -> HostProcess {
+  write_file("t", lamp)
+  shell = start_command("t", has_terminal: true)
+  press(shell, "", "power>")
+  shell
+}
+
+test "Tab completes a whole transition" with scenarios {
+  with_tool(() => {
+    shell = start_at_terminal()
+    press(shell, "tr\tof\t\ton\t\t!b\t", "power> transition off -> on when !button")
+    press(shell, "\rwrite\r", "written")
+    shell.type_text("quit\r")
+    expect shell.wait_for_exit(1s) == 0
+    expect read_file("t") == header + lamp + "transition off -> on when !button\n"
+  })
+}
+
+test "a refused line stays in the editor, to be corrected" with scenarios {
+  with_tool(() => {
+    shell = start_at_terminal()
+    press(shell, "transition on -> on\r", "overlaps on -> off when button: both hold on 0x1")
+    press(shell, " when !button\rstep on\r", "0x0 (no signals): on -> on when !button")
+  })
+}
+
+test "none of a paste runs if one of its lines is wrong" with scenarios {
+  with_tool(() => {
+    shell = start_at_terminal()
+    press(
+      shell,
+      "\u{1b}[200~state nap sleep\npath nap\npath na\u{1b}[201~\r",
+      "line 3: there's no state named na",
+    )
+    expect not screen(shell).contains("no wake path")
+    press(shell, "p\r", "no wake path from nap")
+  })
+}
+
+test "leaving with unwritten changes needs a yes" with scenarios {
+  with_tool(() => {
+    shell = start_at_terminal()
+    press(shell, "state nap sleep\r", "no wake path from nap")
+    press(shell, each("quit\r", "\u{4}"), "Quit anyway?")
+    press(shell, each("n\r", "\u{3}") + "path off\r", "already there")
+    shell.type_text("quit\ry\r")
+    expect shell.wait_for_exit(1s) == 0 and read_file("t") == lamp
+  })
+}
+
+test "the shell ends when its terminal closes, even with unwritten changes" with scenarios {
+  with_tool(() => {
+    shell = start_at_terminal()
+    press(shell, "state nap sleep\r", "no wake path from nap")
+    shell.close_input()
+    expect shell.wait_for_exit(10s) == 0
   })
 }

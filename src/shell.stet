@@ -16,7 +16,7 @@ pub type Shell {
   pub readonly power: PowerTable,
   destination: Destination,
   pub readonly has_unwritten_changes: Bool = false,
-  pub readonly has_quit: Bool = false,
+  pub readonly wants_to_quit: Bool = false,
 }
 
 pub fn Shell.new(take power: PowerTable, take destination: Destination) -> Shell {
@@ -41,9 +41,22 @@ pub fn Shell.run(edit self, line: Str) {
     :ask(question) => io.write_stdout(answers.answer(@power, question))
     :check => io.write_stdout("{require_finished(@power)}\n")
     :write(should_overwrite) => @write(should_overwrite)
-    :quit => @has_quit = true
+    :quit => @wants_to_quit = true
   }
 }
+
+// Fails as `Shell.run` would on a line that's wrong, but prints and writes nothing.
+pub fn rehearse(edit power: PowerTable, line: Str) {
+  tokens = tokens_of(line)
+  match commands.parse(tokens) {
+    some(:declare(declaration)) => edits.declare(edit power, declaration)
+    some(:remove(removal)) => _ = edits.remove(edit power, removal)
+    some(:ask(question)) => _ = answers.answer(power, question)
+    some(:check | :write(_) | :quit) | none => {}
+  }
+}
+
+pub fn Shell.take_quit_request(edit self) -> Bool { replace(edit @wants_to_quit, false) }
 
 fn Shell.note_change(edit self) {
   @has_unwritten_changes = true

@@ -1,0 +1,73 @@
+// The shell at a terminal, with completion, history and a check of each line before it's entered.
+import io
+import screen_io { ScreenIo }
+import terminal
+import extra/prompt
+import extra/term_ui { Validation }
+import ./completion { complete }
+import ./shell { Shell, rehearse }
+import ./syntax { Mistake }
+
+// Fails with NoTerminal, before it has run anything, if the terminal can't edit a line.
+pub fn run(edit shell: Shell) {
+  io.print_error("Type help for the commands. Tab completes names.")
+  shell.report_status()
+
+  var input = prompt.Input.new("power> ", [])
+  input.show_suggestions = true
+  loop {
+    match read_entry(edit input, shell) {
+      :text(entry) => {
+        run_entry(edit shell, entry)
+        if shell.take_quit_request() and may_leave(shell) { return }
+      }
+      :interrupted => {}
+      :eof => if may_leave(shell) { return }
+    }
+  }
+}
+
+fn read_entry(edit input: prompt.Input, shell: Shell) -> prompt.LineResult {
+  terminal.prompt(screen => with ScreenIo = screen {
+    input.read(
+      complete: before => complete(shell.power, before),
+      validate: (before, after) => validate(shell, "{before}{after}"),
+    )
+  })
+}
+
+// A line that would be refused stays in the editor, to be corrected. An entry has several lines if
+// it was pasted, and then none runs until all of them pass.
+fn validate(shell: Shell, entry: Str) -> Validation {
+  var power = copy shell.power
+  lines = entry.lines()
+  for index, line in lines {
+    rehearse(edit power, line) catch mistake {
+      place = if lines.size > 1 { "line {index + 1}: " } else { "" }
+      return :invalid("{place}{mistake.message}")
+    }
+  }
+
+  :valid
+}
+
+fn run_entry(edit shell: Shell, entry: Str) {
+  for line in entry.lines() {
+    shell.run(line) catch Mistake(mistake) { io.print_error("error: {mistake.message}") }
+    if shell.wants_to_quit { return }
+  }
+}
+
+// This isn't `prompt.confirm`, which can't tell Ctrl-C from the end of the input. Ctrl-C mustn't
+// throw work away, but once the terminal has closed there's nobody left to ask.
+fn may_leave(shell: Shell) -> Bool {
+  if not shell.has_unwritten_changes { return true }
+
+  var question =
+    prompt.Input.new("The latest changes haven't been written. Quit anyway? [y/N] ", [])
+  match terminal.prompt(screen => with ScreenIo = screen { question.read() }) {
+    :text(answer) => answer.trim().lower_ascii() is "y" | "yes"
+    :interrupted => false
+    :eof => true
+  }
+}
