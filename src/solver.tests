@@ -1,3 +1,5 @@
+import random
+
 // Moves every signal onto one of three bits, so that a generated guard often contradicts itself.
 fn on_three_bits(guard: Guard) -> Guard {
   match guard {
@@ -35,4 +37,19 @@ test "a guard on all 64 signals excludes its opposite, written in another order"
   }
 
   expect find_word(:both(forward, :negated(backward))) is none
+}
+
+test "a tangled sum of 60 products excludes its opposite, under a shared condition" {
+  var rng = random.new(1), sum = Guard.constant(false)
+  for _ in 0..60 {
+    var term = Guard.constant(true)
+    for _ in 0..3 {
+      signal = Guard.signal(rng.below(63))
+      term = :both(term, if rng.below(2) == 0 { signal } else { :negated(signal) })
+    }
+
+    sum = :either(sum, term)
+  }
+
+  expect find_word(:both(:both(:signal(63), :negated(sum)), :both(:signal(63), sum))) is none
 }
