@@ -1,0 +1,36 @@
+#!/bin/sh
+# Runs each command of the built program on a table far larger than any device's.
+set -eu
+
+# A chain of 20,000 sleeps, each of which wakes by way of the one before it.
+awk 'BEGIN {
+  for (bit = 0; bit < 64; bit++) print "signal b" bit, bit
+  print "state s0 active\nstate off off\ntransition s0 -> off when b63"
+  for (n = 1; n <= 20000; n++) {
+    print "state s" n, "sleep"
+    print "transition s" n, "-> s" n - 1, "when b" n % 63, "& !b63"
+    print "transition s" n, "-> off when b63"
+  }
+}' > chain.power
+
+printf 'check\nstep s20000 0x8000000000000000\npath s20000\nwrite\n' | "$PROGRAM" chain.power > out
+grep -q '^ok: ' out
+grep -qxF '0x8000000000000000 (b63): s20000 -> off when b63' out
+test "$(grep -c ' & !b63$' out)" = 20000
+
+# The written file reads back as the same table.
+echo show | "$PROGRAM" chain.power > shown
+tail -n +3 chain.power | cmp - shown
+
+echo 'remove state s1' | "$PROGRAM" chain.power 2> err
+grep -qxF 'unfinished: no wake path from s2, s3, s4, s5, s6, s7 and 19993 more' err
+
+# The deepest guard that's accepted can be compared, written and read back.
+awk 'BEGIN {
+  print "signal a 0\nsignal b 1\nstate on active\nstate off off"
+  guard = "a"
+  for (depth = 0; depth < 990; depth++) guard = "a & (b | " guard ")"
+  print "transition on -> off when", guard
+  print "transition on -> on when !(" guard ")\nwrite"
+}' | "$PROGRAM" deep.power 2> err
+echo check | "$PROGRAM" deep.power > out
