@@ -19,3 +19,22 @@
 5. A guard's answer on a signal word depends only on the bits that it names.
 6. Every transition can be taken: both of its states exist, and its guard holds on some word.
 7. The text that's written is the table that was checked, and reads back as that table.
+
+## Other rules
+- A finished table has at least one active state and one off state. It may have several of each, and
+  a path to any of them will do.
+- A state needn't be reachable from anywhere, and an off state needn't have a way back on.
+- A state stays as it is when none of its guards holds. A transition may lead back to its own state.
+- Two transitions from one state can't overlap even if they lead to the same state.
+- A name has ASCII letters, digits and `_`, doesn't start with a digit, and isn't `true` or `false`.
+  Case matters. A state and a signal may have the same name.
+- `&&` and `||` mean `&` and `|`. A guard can be nested about 1,000 deep.
+- `#` starts a comment at the start of a line or after a space. A written file doesn't keep comments.
+- Signals are written in order of their bits. States are in the order they were added, and so are
+  each state's transitions.
+- A file has only `signal`, `state` and `transition` lines, and may be unfinished. It isn't opened if
+  any line would be refused. To keep an unfinished table, copy what `show` prints into the file.
+- The remark after a change names at most six states for each problem, and `check` names them all.
+- Piped lines go on after one is refused, so a later `write` saves the table without that line.
+- At a terminal, none of a paste runs until all of its changes would be accepted. Quitting with
+  unwritten changes asks first, and a second Ctrl-D counts as yes.
