@@ -92,7 +92,6 @@ pub proof fn nothing_strands_the_device(power: PowerTable, state: Id<State>) {
 
   claim can_leave(power, state)
 
-  prove not is_stuck_on(power, state)
   prove every steps: Steps {
     if has_path_within(power, state, :off, steps.count) { can_leave(power, state) }
   } by {

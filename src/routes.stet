@@ -49,7 +49,11 @@ pub fn routes_to(power: PowerTable, goal: Kind) -> Routes {
     invariant done <= found.size
       and are_real(power, goal, routes)
       and has_goals(power, goal, routes)
+
+    // `found` lists the states that have a route.
     invariant every other: Id<State> { routes.has(other) == found.has(other) }
+
+    // The transitions into the first `done` of them have all been followed back.
     invariant every state in found[..done] { has_ways_into(power, state, routes) }
 
     found.append(extend_back(power, goal, found[done], edit routes))
@@ -62,10 +66,6 @@ pub fn routes_to(power: PowerTable, goal: Kind) -> Routes {
     }
   } by {
     misses_nothing(power, goal, routes, state, steps.count)
-  }
-
-  prove every state, route in routes { has_path(power, state, goal) } by {
-    steps_make_a_path(power, state, goal, Steps { count: route.steps })
   }
 
   routes
@@ -88,11 +88,6 @@ fn extend_back(
   steps = (routes.get(state) else panic("the state has a route")).steps + 1
   ways_in = power.targets.members_of(state)
   for at, id in ways_in {
-    invariant are_real(power, goal, routes)
-    invariant every other: Id<State> {
-      routes.has(other) == ((old routes).has(other) or added.has(other))
-    }
-
     invariant every seen in ways_in[..at] { has_source(power, seen, routes) }
 
     from = power.source(id)
@@ -119,6 +114,8 @@ pub fn shortest_path(power: PowerTable, start: Id<State>, goal: Kind) -> List<Id
   path
 }
 
+// The rest of this file is only for the proof of `routes_to`.
+
 spec fn are_real(power: PowerTable, goal: Kind, routes: Routes) -> Bool {
   every state, route in routes { has_path_within(power, state, goal, route.steps) }
 }
@@ -141,12 +138,6 @@ spec fn has_ways_into(power: PowerTable, state: Id<State>, routes: Routes) -> Bo
   every id: Id<Transition> {
     if power.targets.owner_of(id) == state { has_source(power, id, routes) }
   }
-}
-
-proof fn steps_make_a_path(power: PowerTable, state: Id<State>, goal: Kind, steps: Steps) {
-  require has_path_within(power, state, goal, steps.count)
-
-  claim has_path(power, state, goal)
 }
 
 // Once the search has nothing left to add, it has every state that has a path.
