@@ -10,6 +10,9 @@ import ./syntax { Mistake }
 
 // Fails with NoTerminal, before it has run anything, if the terminal can't edit a line.
 pub fn run(edit shell: Shell) {
+  // It doesn't end with unwritten changes unless that was agreed to.
+  claim if succeeds and shell.has_unwritten_changes { last agrees_to_leave returned true }
+
   io.print_error("Type help for the commands. Tab completes names.")
   shell.report_status()
 
@@ -58,11 +61,11 @@ fn run_entry(edit shell: Shell, entry: Str) {
   }
 }
 
+fn may_leave(shell: Shell) -> Bool { not shell.has_unwritten_changes or agrees_to_leave() }
+
 // This isn't `prompt.confirm`, which can't tell Ctrl-C from the end of the input. Ctrl-C mustn't
 // throw work away, but once the terminal has closed there's nobody left to ask.
-fn may_leave(shell: Shell) -> Bool {
-  if not shell.has_unwritten_changes { return true }
-
+fn agrees_to_leave() -> Bool {
   var question =
     prompt.Input.new("The latest changes haven't been written. Quit anyway? [y/N] ", [])
   match terminal.prompt(screen => with ScreenIo = screen { question.read() }) {

@@ -1,8 +1,8 @@
 // These tests run the real main on a simulated machine.
 import extra/tui
 import server/scenarios {
-  CommandResult, HostProcess, becomes_true, check_all_or_nothing, check_concurrent, read_file,
-  run_command, start_command, write_file,
+  CommandResult, HostProcess, becomes_true, check_all_or_nothing, check_concurrent, main_host,
+  read_file, run_command, start_command, write_file,
 }
 
 const lamp = """
@@ -100,6 +100,7 @@ test "the shell stays open if the file can't be saved" with scenarios {
     result = run_command("no_folder/t", input: lamp + "write\nshow")
     expect result.exit_code == 1 and result.stdout == lamp
     expect result.stderr.contains("error: line 7: not written: ")
+    expect result.stderr.ends_with("the latest changes weren't written\n")
   })
 }
 
@@ -196,6 +197,33 @@ test "leaving with unwritten changes needs a yes" with scenarios {
     press(shell, each("n\r", "\u{3}") + "path off\r", "already there")
     shell.type_text("quit\ry\r")
     expect shell.wait_for_exit(1s) == 0 and read_file("t") == lamp
+  })
+}
+
+test "a removal is an unwritten change" with scenarios {
+  with_tool(() => {
+    shell = start_at_terminal()
+    press(shell, "signal lid 1\rwrite\r", "written")
+    removal = each("signal lid", "state on", "transition on -> off")
+    press(shell, "remove {removal}\rquit\r", "Quit anyway?")
+  })
+}
+
+test "changes are still unwritten after a save fails, until one succeeds" with scenarios {
+  with_tool(() => {
+    shell = start_at_terminal()
+    if each(true, false) {
+      write_file("t", "# theirs")
+    } else {
+      main_host().edit_disk(disk => { disk.free_bytes = 0 })
+    }
+
+    press(shell, "signal lid 1\rwrite\r", "error: not written")
+    press(shell, "quit\r", "Quit anyway?")
+    main_host().edit_disk(disk => { disk.free_bytes = 1_000_000 })
+    shell.type_text("n\roverwrite\rquit\r")
+    expect shell.wait_for_exit(1s) == 0
+    expect read_file("t") == header + lamp.replace("0\n", "0\nsignal lid 1\n")
   })
 }
 

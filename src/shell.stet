@@ -27,6 +27,12 @@ pub fn Shell.new(take power: PowerTable, take destination: Destination) -> Shell
 pub fn Shell.run(edit self, line: Str) {
   claim if fails { identical(@power, old @power) }
 
+  // Every change counts as unwritten, and only a write that succeeded clears that.
+  claim @has_unwritten_changes or identical(@power, old @power)
+  claim if old @has_unwritten_changes and not @has_unwritten_changes {
+    any Destination.write(_, written, _) returned _ { identical(written, @power) }
+  }
+
   tokens = tokens_of(line)
   command = commands.parse(tokens) else return
   match command {
