@@ -189,6 +189,19 @@ test "none of a paste runs if one of its lines is wrong" with scenarios {
   })
 }
 
+test "each line of a paste is checked against the table that the earlier ones leave"
+    with scenarios {
+  with_tool(() => {
+    shell = start_at_terminal()
+    replacement = "remove transition on -> off\ntransition on -> off\nremove signal button\nwrite"
+    press(shell, "\u{1b}[200~{replacement}\u{1b}[201~\r", "written")
+    expect read_file("t") == header + "state on active\nstate off off\n\ntransition on -> off\n"
+
+    press(shell, "\u{1b}[200~remove state on\npath on\u{1b}[201~\r", "line 2: there's no state")
+    expect not screen(shell).contains("no active state")
+  })
+}
+
 test "leaving with unwritten changes needs a yes" with scenarios {
   with_tool(() => {
     shell = start_at_terminal()

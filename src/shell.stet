@@ -33,6 +33,14 @@ pub fn Shell.run(edit self, line: Str) {
     any Destination.write(_, written, _) returned _ { identical(written, @power) }
   }
 
+  // A line that runs would have passed its rehearsal, and has the same effect on the table.
+  claim if succeeds {
+    rehearsed(old @power, line) is some(after) and identical(after, @power)
+  }
+
+  // Of the lines that pass their rehearsal, only a check or a write can still be refused.
+  claim if fails Mistake and rehearsed(old @power, line) is not none { needs_finished_table(line) }
+
   tokens = tokens_of(line)
   command = commands.parse(tokens) else return
   match command {
@@ -60,6 +68,17 @@ pub fn rehearse(edit power: PowerTable, line: Str) {
     some(:ask(question)) => _ = answers.answer(power, question)
     some(:check | :write(_) | :quit) | none => {}
   }
+}
+
+// Returns the table that a rehearsal leaves, or none if it refuses the line.
+fn rehearsed(take power: PowerTable, line: Str) -> PowerTable? {
+  rehearse(edit power, line) catch _ { return none }
+  power
+}
+
+fn needs_finished_table(line: Str) -> Bool {
+  tokens = tokens_of(line)
+  (commands.parse(tokens) catch _ { none }) is some(:check | :write(_))
 }
 
 pub fn Shell.take_quit_request(edit self) -> Bool { replace(edit @wants_to_quit, false) }
