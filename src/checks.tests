@@ -14,6 +14,9 @@ expect summary_of("state off off") == "unfinished: no active state"
 expect summary_of(states, 2)
   == "unfinished: no wake path from nap, deep; no path to off from on, nap and 1 more"
 
+expect summary_of(states, 3)
+  == "unfinished: no wake path from nap, deep; no path to off from on, nap, deep"
+
 test "a sleep that can only be left by turning off has no wake path" {
   cold_boot = states + """
     transition on -> off

@@ -51,6 +51,26 @@ test "a removal that strands a state stops the table from being written" with sc
   })
 }
 
+test "a remark names six stranded states, but check and a refused write name them all"
+    with scenarios {
+  with_tool(() => {
+    write_file("t", lamp + "abcdefgh".chars.map(name => "state {name} sleep\n").join(""))
+    some_of = "a, b, c, d, e, f and 2 more"
+    all_of = "a, b, c, d, e, f, g, h"
+    problems = "unfinished: no wake path from {all_of}; no path to off from {all_of}"
+    expect run_command("t", input: "signal lid 1\ncheck\nwrite") == CommandResult {
+      exit_code: 1,
+      stderr: """
+        unfinished: no wake path from {some_of}; no path to off from {some_of}
+        error: line 2: {problems}
+        error: line 3: not written, as the table is {problems}
+        the latest changes weren't written
+
+        """,
+    }
+  })
+}
+
 test "a refused line is reported, and the rest still run" with scenarios {
   with_tool(() => {
     result = run_command("", input: "write it\n" + lamp + "write")

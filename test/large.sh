@@ -25,6 +25,15 @@ tail -n +3 chain.power | cmp - shown
 echo 'remove state s1' | "$PROGRAM" chain.power 2> err
 grep -qxF 'unfinished: no wake path from s2, s3, s4, s5, s6, s7 and 19993 more' err
 
+# check names every one of them, in order.
+printf 'remove state s1\ncheck\n' | "$PROGRAM" chain.power 2> err && exit 1
+awk 'BEGIN {
+  printf "error: line 2: unfinished: no wake path from s2"
+  for (n = 3; n <= 20000; n++) printf ", s%d", n
+  print ""
+}' > expected
+grep '^error' err | cmp - expected
+
 # The deepest guard that's accepted can be compared, written and read back.
 awk 'BEGIN {
   print "signal a 0\nsignal b 1\nstate on active\nstate off off"
