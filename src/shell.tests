@@ -2,145 +2,285 @@
 import system { FakeStdout }
 import ./table_text
 
-table Signal | bit: Int {
-  a          | 0
-  b          | 63
+// Names that could be taken for each other, or for a word of the language.
+table Signal | text: Str {
+  a          | "a"
+  a_1        | "a_1"
+  upper_a    | "A"
+  keyword    | "when"
 }
 
-table Place | kind: Str {
-  on        | "active"
-  nap       | "sleep"
-  deep      | "sleep"
+table Place | text: Str {
+  on        | "on"
+  nap       | "nap"
   off       | "off"
+  a         | "a"
+  keyword   | "when"
+  odd       | "true_"
 }
 
-// `truth` has a character for each of the four levels of a and b.
-table Condition | text: Str         | truth: Str {
-  a             | "a"               | "-x-x"
-  not_a         | "!a"              | "x-x-"
-  only_b        | "b & !a"          | "--x-"
-  both          | "a & b"           | "---x"
-  neither       | "!(a | b)"        | "x---"
-  same          | "a & b | !a & !b" | "x--x"
-  impossible    | "b & !b"          | "----"
+table Pin | bit: Int {
+  first   | 0
+  second  | 1
+  ninth   | 9
+  tenth   | 10
+  last    | 63
 }
 
-data Row { from: Place, to: Place, condition: Condition }
+type Role = active | sleep | off
+
+type Formula =
+  | constant(Bool)
+  | signal(Signal)
+  | negation(Formula)
+  | product(Formula, Formula)
+  | sum(Formula, Formula)
+
+fn Formula.holds(self, high: [Signal]) -> Bool {
+  match self {
+    :constant(value) => value
+    :signal(signal) => high.has(signal)
+    :negation(inner) => not inner.holds(high)
+    :product(left, right) => left.holds(high) and right.holds(high)
+    :sum(left, right) => left.holds(high) or right.holds(high)
+  }
+}
+
+fn Formula.signals(self) -> List<Signal> {
+  match self {
+    :constant(_) => []
+    :signal(signal) => [signal]
+    :negation(inner) => inner.signals()
+    :product(left, right) | :sum(left, right) => left.signals() + right.signals()
+  }
+}
+
+// One way to type it, which isn't how it's written back.
+fn Formula.typed(self) -> Text {
+  match self {
+    :constant(value) => "{value}"
+    :signal(signal) => signal.text
+    :negation(inner) => "! {inner.typed()}"
+    :product(left, right) => "({left.typed()}&&{right.typed()})"
+    :sum(left, right) => "({left.typed()}||{right.typed()})"
+  }
+}
+
+// How it's written beside an operator that binds this tightly: 0 for `|`, 1 for `&` and 2 for `!`.
+fn Formula.written(self, binding: Int = 0) -> Text {
+  (text, own_binding) = match self {
+    :constant(_) | :signal(_) => (@typed(), 2)
+    :negation(inner) => ("!{inner.written(2)}", 2)
+    :product(left, right) => ("{left.written(1)} & {right.written(1)}", 1)
+    :sum(left, right) => ("{left.written(0)} | {right.written(0)}", 0)
+  }
+
+  if own_binding < binding { "({text})" } else { text }
+}
+
+// Every choice of which of these signals are high.
+fn levels_of(signals: [Signal]) -> List<List<Signal>> {
+  first = signals.first() else return [[]]
+  others = levels_of(signals[1..])
+  others + others.map(high => high + [first])
+}
+
+fn can_all_hold(formulas: [Formula]) -> Bool {
+  levels_of(Signal.all).any(high => formulas.all(formula => formula.holds(high)))
+}
+
+data Row { from: Place, to: Place, guard: Formula }
+
+fn Row.arrow(self) -> Text { "{@from.text} -> {@to.text}" }
+
+fn Row.written(self) -> Text {
+  if @guard == :constant(true) { @arrow() } else { "{@arrow()} when {@guard.written()}" }
+}
 
 type Step =
-  | add_signal(Signal)
+  | add_signal(Signal, Pin)
   | remove_signal(Signal)
-  | add_state(Place)
+  | add_state(Place, Role)
   | remove_state(Place)
   | add_row(Row)
   | remove_row(Row)
-
-fn Row.line(self) -> Text {
-  "transition {@from.name} -> {@to.name} when {@condition.text}"
-}
+  | remove_arrow(from: Place, to: Place)
 
 fn Step.line(self) -> Text {
   match self {
-    :add_signal(signal) => "signal {signal.name} {signal.bit}"
-    :remove_signal(signal) => "remove signal {signal.name}"
-    :add_state(place) => "state {place.name} {place.kind}"
-    :remove_state(place) => "remove state {place.name}"
-    :add_row(row) => row.line()
-    :remove_row(row) => "remove {row.line()}"
+    :add_signal(signal, pin) => "signal {signal.text} {pin.bit}"
+    :remove_signal(signal) => "remove signal {signal.text}"
+    :add_state(place, role) => "state {place.text} {role.name}"
+    :remove_state(place) => "remove state {place.text}"
+    :add_row(row) => "transition {row.arrow()} when {row.guard.typed()}"
+    :remove_row(row) => "remove transition {row.arrow()} when {row.guard.typed()}"
+    :remove_arrow(from, to) => "remove transition {from.text}->{to.text}"
   }
 }
 
-data Model { signals: List<Signal> = [], places: List<Place> = [], rows: List<Row> = [] }
+data Model {
+  signals: Map<Signal, Pin> = Map(),
+  places: Map<Place, Role> = Map(),
+  rows: List<Row> = [],
+}
 
 fn Model.allows(self, step: Step) -> Bool {
   match step {
-    :add_signal(signal) => not @signals.has(signal)
+    :add_signal(signal, pin) => not @signals.has(signal) and not @signals.values().has(pin)
     :remove_signal(signal) =>
-      @signals.has(signal) and not @rows.any(row => row.condition.text.contains(signal.name))
-    :add_state(place) => not @places.has(place)
+      @signals.has(signal) and not @rows.any(row => row.guard.signals().has(signal))
+    :add_state(place, _) => not @places.has(place)
     :remove_state(place) => @places.has(place)
     :add_row(row) => @places.has(row.from)
       and @places.has(row.to)
-      and Signal.all.all(
-        signal => @signals.has(signal) or not row.condition.text.contains(signal.name)
-      )
-      and row.condition.truth.has('x')
-      and not @rows.any(other => other.from == row.from and overlap(other.condition, row.condition))
-    :remove_row(row) => @rows.has(row)
+      and row.guard.signals().all(signal => @signals.has(signal))
+      and can_all_hold([row.guard])
+      and not @rows.any(other => other.from == row.from and can_all_hold([other.guard, row.guard]))
+    :remove_row(row) => @rows.any(other => other.written() == row.written())
+    :remove_arrow(from, to) => @rows.count(row => row.from == from and row.to == to) == 1
   }
-}
-
-fn overlap(first: Condition, second: Condition) -> Bool {
-  [0, 1, 2, 3].any(word => first.truth[word] == 'x' and second.truth[word] == 'x')
 }
 
 fn Model.apply(edit self, step: Step) {
   match step {
-    :add_signal(signal) => @signals.push(signal)
-    :remove_signal(signal) => @signals.retain(other => other != signal)
-    :add_state(place) => @places.push(place)
+    :add_signal(signal, pin) => @signals[signal] = pin
+    :remove_signal(signal) => @signals.retain((other, _) => other != signal)
+    :add_state(place, role) => @places[place] = role
     :remove_state(place) => {
-      @places.retain(other => other != place)
+      @places.retain((other, _) => other != place)
       @rows.retain(row => row.from != place and row.to != place)
     }
     :add_row(row) => @rows.push(row)
-    :remove_row(row) => @rows.retain(other => other != row)
+    :remove_row(row) => @rows.retain(other => other.written() != row.written())
+    :remove_arrow(from, to) => @rows.retain(row => row.from != from or row.to != to)
   }
 }
 
-fn Model.leads(self, start: Place, goal: Place) -> Bool {
+fn Model.leads(self, start: Place, goal: Role) -> Bool {
   var reached: List<Place> = [start]
   for _ in Place.all {
     for row in @rows {
-      if reached.has(row.from) and row.from != :off { reached.push_unique(row.to) }
+      if reached.has(row.from) and @places.get(row.from) != :off { reached.push_unique(row.to) }
     }
   }
 
-  reached.has(goal)
+  reached.any(place => @places.get(place) == goal)
 }
 
-fn Model.is_finished(self) -> Bool {
-  @places.has(:on)
-    and @places.has(:off)
-    and @places.all(place => @leads(place, :off) and (place.kind != "sleep" or @leads(place, :on)))
+// What `check` finds wrong.
+fn Model.problems(self) -> List<Text> {
+  places = @places.keys()
+  asleep = places.filter(place => @places.get(place) == :sleep and not @leads(place, :active))
+  stuck = places.filter(place => not @leads(place, :off))
+  var problems = List<Text>()
+  if not @places.values().has(:active) { problems.push("no active state") }
+  if not asleep.is_empty() { problems.push("no wake path from {listed(asleep)}") }
+  if not @places.values().has(:off) {
+    problems.push("no off state")
+  } else if not stuck.is_empty() {
+    problems.push("no path to off from {listed(stuck)}")
+  }
+
+  problems
 }
+
+fn listed(places: [Place]) -> Text { places.map(place => place.text).join(", ") }
 
 // The table's lines, without the blank ones.
 fn Model.lines(self) -> List<Text> {
-  @signals.sorted_by(signal => signal.bit).map(signal => Step.add_signal(signal).line())
-    + @places.map(place => Step.add_state(place).line())
-    + @places.flat_map(place => @rows.filter(row => row.from == place).map(row => row.line()))
+  signals = @signals.entry_list().sorted_by(entry => entry.value.bit)
+  rows = @places.keys().flat_map(place => @rows.filter(row => row.from == place))
+  signals.map(entry => Step.add_signal(entry.key, entry.value).line())
+    + @places.map((place, role) => Step.add_state(place, role).line())
+    + rows.map(row => "transition {row.written()}")
+}
+
+// Few random steps would be accepted, so the other moves make one that fits the table so far.
+type Move = step(Step) | add_free_row(Row) | remove_row_at(u8)
+
+fn Model.step_for(self, move: Move) -> Step? {
+  match move {
+    :step(step) => step
+    :add_free_row(row) => {
+      var guard = row.guard
+      if @rows.first_where(other => other.from == row.from) is some(rival) {
+        guard = :product(guard, :negation(rival.guard))
+      }
+
+      :add_row(Row { ..row, guard })
+    }
+    :remove_row_at(at) => if @rows.is_empty() { none } else { :remove_row(@rows[at % @rows.size]) }
+  }
 }
 
 // Sessions start from a finished table, or few would ever reach one.
 const opening: List<Step> = [
-  :add_signal(:b),
-  :add_signal(:a),
-  :add_state(:on),
-  :add_state(:nap),
-  :add_state(:off),
-  :add_row(Row { from: :on, to: :off, condition: :both }),
-  :add_row(Row { from: :nap, to: :on, condition: :a }),
-  :add_row(Row { from: :off, to: :on, condition: :not_a }),
+  :add_signal(:a_1, :last),
+  :add_signal(:keyword, :tenth),
+  :add_signal(:a, :ninth),
+  :add_state(:on, :active),
+  :add_state(:nap, :sleep),
+  :add_state(:off, :off),
+  :add_row(Row { from: :on, to: :off, guard: :product(:signal(:a), :signal(:a_1)) }),
+  :add_row(Row { from: :nap, to: :on, guard: :signal(:a) }),
+  :add_row(Row { from: :off, to: :on, guard: :negation(:signal(:a)) }),
 ]
 
-fn accepts(edit shell: Shell, line: Str) -> Bool {
-  shell.run(line) catch Mistake(_) { return false }
-  true
+with Stdout = FakeStdout {}
+
+// What a line printed, or why it was refused.
+type Reply = printed(Text) | refused(Text)
+
+fn reply(edit shell: Shell, line: Str) -> Reply {
+  Stdout.out.clear()
+  shell.run(line) catch Mistake(mistake) { return :refused(mistake.message) }
+  :printed(Stdout.out.utf8_lossy())
 }
 
-test "a session agrees with a plain model" (steps: List<Step>) with Stdout = FakeStdout {} {
-  var shell = Shell.new(PowerTable.new(), :standard_output), model = Model {}
-  for step in opening + steps {
-    is_allowed = model.allows(step)
-    expect accepts(edit shell, step.line()) == is_allowed
-    if is_allowed { model.apply(step) }
+// Expects each state to go where the model says, whichever signals are high.
+fn expect_same_behavior(take power: PowerTable, model: Model) {
+  var shell = Shell.new(power, :standard_output)
+  for high in levels_of(model.signals.keys()) {
+    word = model.signals
+      .filter_map((signal, pin) => if high.has(signal) { u64(1) << pin.bit } else { none })
+      .sum()
+    for place, _ in model.places {
+      taken = model.rows.first_where(row => row.from == place and row.guard.holds(high))
+      outcome = taken?.written() else "stays in {place.text}"
+      expect reply(edit shell, "step {place.text} {word}") is :printed(text)
+        and text.ends_with("): {outcome}\n")
+    }
+  }
+}
 
-    Stdout.out.clear()
-    expect accepts(edit shell, "write") == model.is_finished()
-    if not model.is_finished() { expect accepts(edit shell, "show") }
-    text = Stdout.out.utf8_lossy()
+test "a session agrees with a plain model" (moves: List<Move>) {
+  var shell = Shell.new(PowerTable.new(), :standard_output), model = Model {}, is_unwritten = false
+  for move in opening.map(step => Move.step(step)) + moves {
+    step = model.step_for(move) else continue
+    is_allowed = model.allows(step)
+    expect (rehearsed(shell.power, step.line()) is not none) == is_allowed
+    expect (reply(edit shell, step.line()) is :printed(_)) == is_allowed
+    if is_allowed { model.apply(step) }
+    is_unwritten = is_unwritten or is_allowed
+    expect shell.has_unwritten_changes == is_unwritten
+
+    :printed(text) = reply(edit shell, "show") else panic("show is never refused")
     expect text.lines().filter(line => not line.is_empty()).map(line => "{line}") == model.lines()
     expect table_text.format(edits.read_table(text)) == text
+
+    problems = model.problems().join("; ")
+    if problems.is_empty() {
+      expect reply(edit shell, "check") is :printed(_)
+      expect reply(edit shell, "write") == :printed(text)
+      is_unwritten = false
+    } else {
+      expect reply(edit shell, "check") == :refused("unfinished: {problems}")
+      expect reply(edit shell, "write") is :refused(_) and Stdout.out.is_empty()
+    }
+
+    expect shell.has_unwritten_changes == is_unwritten
   }
+
+  expect_same_behavior(shell.power, model)
+  expect_same_behavior(edits.read_table(table_text.format(shell.power)), model)
 }
