@@ -66,10 +66,29 @@ pub spec fn can_both_hold(a: Guard, b: Guard) -> Bool {
   any word: u64 { a.is_true_on(word) and b.is_true_on(word) }
 }
 
+// True if the state is in both tables with the same name, kind and rank, or is in neither.
+pub spec fn PowerTable.agrees_on_state(self, other: PowerTable, state: Id<State>) -> Bool {
+  @states.has(state) == other.states.has(state)
+    and if @states.has(state) {
+      @states.at(state) == other.states.at(state)
+        and @states.name_of(state) == other.states.name_of(state)
+    }
+}
+
+// True if the transition is in both tables with the same guard, rank and ends, or is in neither.
+pub spec fn PowerTable.agrees_on_transition(self, other: PowerTable, id: Id<Transition>) -> Bool {
+  identical(@transitions.get(id), other.transitions.get(id))
+    and @sources.owner_of(id) == other.sources.owner_of(id)
+    and @targets.owner_of(id) == other.targets.owner_of(id)
+}
+
 pub fn PowerTable.new() -> PowerTable { PowerTable {} }
 
 pub fn find_signal(signals: Signals, name: Str) -> Bit? {
-  claim if result is some(bit) { signals.has(bit) }
+  claim match result {
+    some(bit) => signals.get(bit) == name
+    none => every bit: Bit { signals.get(bit) != name }
+  }
 
   for bit, declared in signals {
     if declared == name { return bit }
@@ -101,7 +120,14 @@ pub fn PowerTable.in_order(self, ids: [Id<Transition>]) -> List<Id<Transition>> 
 }
 
 pub fn PowerTable.add_signal(edit self, name: Str, bit: Bit) {
-  claim if fails { identical(self, old self) }
+  // It adds just that signal, and is only refused if the name or the bit is taken.
+  claim fails == ((old @signals).has(bit) or any other: Bit { (old @signals).get(other) == name })
+  claim if fails { identical(self, old self) } else { @signals.get(bit) == name }
+  claim every other: Bit {
+    other == bit or @signals.get(other) == (old @signals).get(other)
+  }
+
+  claim identical(self, PowerTable { ..old self, signals: @signals })
 
   if find_signal(@signals, name) is not none { fail Refusal.signal_exists(name) }
   if @signals.has(bit) { fail Refusal.bit_taken(bit) }
@@ -109,7 +135,21 @@ pub fn PowerTable.add_signal(edit self, name: Str, bit: Bit) {
 }
 
 pub fn PowerTable.add_state(edit self, name: Str, kind: Kind) -> Id<State> {
+  // It adds just that state, and is only refused if the name is taken.
+  claim fails == any state: Id<State> {
+    (old @states).has(state) and (old @states).name_of(state) == name
+  }
+
   claim if fails { identical(self, old self) }
+  claim if succeeds {
+    not (old @states).has(result)
+      and @states.has(result)
+      and @states.name_of(result) == name
+      and @states.at(result).kind == kind
+      and every other: Id<State> { other == result or @agrees_on_state(old self, other) }
+  }
+
+  claim identical(self, PowerTable { ..old self, states: @states, next_rank: @next_rank })
 
   id = @states.add(name, State { kind, rank: @next_rank }) else fail Refusal.state_exists(name)
   @next_rank += 1
@@ -168,6 +208,13 @@ pub fn PowerTable.add_transition(
       and @targets.owner_of(result) == to
   }
 
+  // Nothing else changes.
+  claim identical(@signals, old @signals) and identical(@states, old @states)
+  claim if succeeds {
+    not (old @transitions).has(result)
+      and every other: Id<Transition> { other == result or @agrees_on_transition(old self, other) }
+  }
+
   if @objection(from, guard) is some(refusal) { fail refusal }
   id = @transitions.add(Transition { guard, rank: @next_rank })
   @sources.put(from, id)
@@ -183,6 +230,13 @@ pub fn PowerTable.remove_signal(edit self, bit: Bit) {
 
   claim if fails { identical(self, old self) } else { not @signals.has(bit) }
 
+  // Nothing else changes.
+  claim every other: Bit {
+    other == bit or @signals.get(other) == (old @signals).get(other)
+  }
+
+  claim identical(self, PowerTable { ..old self, signals: @signals })
+
   for id in @transitions.ids() {
     if is_high(@transitions.at(id).guard.named_bits(), bit) { fail Refusal.signal_in_use(bit, id) }
   }
@@ -191,16 +245,11 @@ pub fn PowerTable.remove_signal(edit self, bit: Bit) {
 }
 
 pub fn PowerTable.remove_transition(edit self, id: Id<Transition>) {
-  claim identical(@states, old @states)
-  claim every other: Id<Transition> {
-    if other == id {
-      not @transitions.has(other)
-    } else {
-      identical(@transitions.get(other), (old @transitions).get(other))
-        and @sources.owner_of(other) == (old @sources).owner_of(other)
-        and @targets.owner_of(other) == (old @targets).owner_of(other)
-    }
-  }
+  claim not @transitions.has(id)
+
+  // Nothing else changes.
+  claim identical(@signals, old @signals) and identical(@states, old @states)
+  claim every other: Id<Transition> { other == id or @agrees_on_transition(old self, other) }
 
   _ = @sources.remove_member(id)
   _ = @targets.remove_member(id)
@@ -219,10 +268,18 @@ pub fn PowerTable.remove_state(edit self, state: Id<State>) {
     @transitions.has(id) == ((old @transitions).has(id) and not (old self).touches(id, state))
   }
 
+  // Nothing else changes.
+  claim identical(@signals, old @signals)
+  claim every other: Id<State> { other == state or @agrees_on_state(old self, other) }
+  claim every id: Id<Transition> {
+    if @transitions.has(id) { @agrees_on_transition(old self, id) }
+  }
+
   while (@sources.members_of(state).last() else @targets.members_of(state).last()) is some(id) {
+    invariant identical(@signals, old @signals) and identical(@states, old @states)
     invariant every other: Id<Transition> {
       if @transitions.has(other) {
-        (old @transitions).has(other) and @touches(other, state) == (old self).touches(other, state)
+        @agrees_on_transition(old self, other)
       } else {
         not (old @transitions).has(other) or (old self).touches(other, state)
       }
