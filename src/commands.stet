@@ -1,7 +1,7 @@
 // What can be typed at the shell. Names aren't looked up here.
 import ./guard { Bit, word_bits }
 import ./power_table { Kind }
-import ./syntax { Mistake, is_name }
+import ./syntax { Mistake, is_name, is_valid_name }
 
 // `guard` has the tokens after `when`, if there is one.
 pub data Arrow { from: Str, to: Str, guard: [Str]? }
@@ -11,6 +11,13 @@ pub type Declaration =
   | signal(name: Str, bit: Bit)
   | state(name: Str, kind: Kind)
   | transition(Arrow)
+
+pub spec fn Declaration.is_well_named(self) -> Bool {
+  match self {
+    :signal(name, _) | :state(name, _) => is_valid_name(name)
+    :transition(_) => true
+  }
+}
 
 pub type Removal = signal(name: Str) | state(name: Str) | transition(Arrow)
 
@@ -44,6 +51,8 @@ pub fn Verb.usage(self) -> Text { "{@name} {@operands}".trim_end() }
 
 // Returns none for a line that has no tokens.
 pub fn parse(tokens: [Str]) -> Command? {
+  claim if succeeds and result is some(:declare(declaration)) { declaration.is_well_named() }
+
   first = try tokens.first()
   verb = Verb.from_name(first)
     else fail Mistake { message: "there's no command \"{first}\"; try help" }

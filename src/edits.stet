@@ -10,6 +10,7 @@ import ./table_text
 pub data BadLine { number: Int, message: Text }
 
 pub fn declare(edit power: PowerTable, declaration: Declaration) {
+  proved require declaration.is_well_named()
   claim if fails { identical(power, old power) }
 
   {

@@ -3,6 +3,7 @@
 import idmap { Groups, Id, IdMap, NamedIdMap }
 import ./guard { Bit, Guard, is_high }
 import ./solver { can_hold, find_word }
+import ./syntax { is_valid_name }
 
 pub type Kind = active | sleep | off
 
@@ -29,6 +30,14 @@ pub type PowerTable {
   pub readonly targets: Groups<State, Transition> = Groups.new(),
   next_rank: Int = 0,
 }
+  // A name is one word, and stands for one signal or one state. The table's text relies on that.
+  claim are_well_named(@signals)
+  claim every state: Id<State> {
+    if @states.has(state) {
+      is_valid_name(@states.name_of(state)) and @states.find(@states.name_of(state)) == state
+    }
+  }
+
   // No transition dangles.
   claim @sources.joins(@states.by_id, @transitions) and @targets.joins(@states.by_id, @transitions)
   claim every id: Id<Transition> {
@@ -55,6 +64,14 @@ pub type PowerTable {
       }
     }
   }
+
+pub spec fn are_well_named(signals: Signals) -> Bool {
+  every bit: Bit {
+    if signals.get(bit) is some(name) {
+      is_valid_name(name) and every other: Bit { other == bit or signals.get(other) != name }
+    }
+  }
+}
 
 pub spec fn names_only(guard: Guard, signals: Signals) -> Bool {
   every bit: Bit {
@@ -120,6 +137,8 @@ pub fn PowerTable.in_order(self, ids: [Id<Transition>]) -> List<Id<Transition>> 
 }
 
 pub fn PowerTable.add_signal(edit self, name: Str, bit: Bit) {
+  proved require is_valid_name(name)
+
   // It adds just that signal, and is only refused if the name or the bit is taken.
   claim fails == ((old @signals).has(bit) or any other: Bit { (old @signals).get(other) == name })
   claim if fails { identical(self, old self) } else { @signals.get(bit) == name }
@@ -135,6 +154,8 @@ pub fn PowerTable.add_signal(edit self, name: Str, bit: Bit) {
 }
 
 pub fn PowerTable.add_state(edit self, name: Str, kind: Kind) -> Id<State> {
+  proved require is_valid_name(name)
+
   // It adds just that state, and is only refused if the name is taken.
   claim fails == any state: Id<State> {
     (old @states).has(state) and (old @states).name_of(state) == name

@@ -8,7 +8,19 @@ pub const word_chars = ascii_set_where(c => c is 'a'..='z' | 'A'..='Z' | '0'..='
 const blanks = ascii_set(" \t\r")
 
 // Names are written as in C, since that's where most of them end up.
+pub spec fn is_valid_name(token: [u8]) -> Bool {
+  token.size > 0
+    and token[0] is not '0'..='9'
+    and (every c in token { is_word_char(c) })
+    and token != "true"
+    and token != "false"
+}
+
+pub spec fn is_word_char(c: u8) -> Bool { c is 'a'..='z' | 'A'..='Z' | '0'..='9' | '_' }
+
 pub fn is_name(token: Str) -> Bool {
+  claim result == is_valid_name(token)
+
   first = token.get(0) else return false
   not first.is_digit()
     and token.bytes.all(c => word_chars.has(c))
