@@ -1,5 +1,5 @@
 // The tokens that commands and guards are made of.
-import scan
+part proofs/syntax
 
 // What's wrong with a line, in words for the person who typed it.
 pub data Mistake { message: Text }
@@ -28,22 +28,62 @@ pub fn is_name(token: Str) -> Bool {
     and token != "false"
 }
 
+// What a line's tokens are.
+pub spec fn token_list(line: [u8]) -> List<List<u8>> { tokens_from(line, true) }
+
+// `is_apart` is true at the start of the line and after a space.
+spec fn tokens_from(line: [u8], is_apart: Bool) -> List<List<u8>> {
+  decreases line.size
+
+  if line.size == 0 or (line[0] == '#' and is_apart) { return [] }
+  if line[0] is ' ' | '\t' | '\r' { return tokens_from(line[1..], true) }
+  size = token_size(line)
+  [line[..size]] + tokens_from(line[size..], false)
+}
+
+// A token is a whole word, a two-character operator, or else one character.
+pub spec fn token_size(text: [u8]) -> Int {
+  require text.size > 0
+  claim 0 < result <= text.size
+
+  if is_word_char(text[0]) {
+    return text.find_where(c => not is_word_char(c)) else text.size
+  }
+
+  if text.starts_with("->") or text.starts_with("&&") or text.starts_with("||") { return 2 }
+  min(utf8_width(text[0]), text.size)
+}
+
 // Splits a line into words and punctuation, and leaves out any comment. A `#` only starts a comment
 // after a space, or else an active-low name such as SLP_S3# would hide the rest of a guard.
 pub fn tokens_of(line: Str) -> List<Str> {
-  var input = scan.new(line), tokens = List<Str>()
+  claim result == token_list(line)
+
+  var rest = line, tokens = List<Str>()
   loop {
-    is_apart = not input.eat_while(blanks).is_empty() or tokens.is_empty()
-    next = input.peek() else return tokens
-    if next == '#' and is_apart { return tokens }
+    invariant tokens + tokens_from(rest, tokens.is_empty()) == token_list(line)
 
-    start = input.offset()
-    if input.eat_while(word_chars).is_empty() {
-      _ = input.eat("->") or input.eat("&&") or input.eat("||") or input.eat("{next}")
-    }
+    start = rest.bytes.skip(0, blanks)
+    is_apart = start > 0 or tokens.is_empty()
+    proof blanks_are_skipped(rest, tokens.is_empty(), start)
+    rest = rest[start..]
+    if rest.is_empty() or (rest[0] == '#' and is_apart) { return tokens }
 
-    tokens.push(input.text_since(start))
+    size = first_token_size(rest)
+    tokens.push(rest[..size])
+    rest = rest[size..]
   }
+}
+
+fn first_token_size(text: Str) -> Int {
+  require not text.is_empty()
+  claim result == token_size(text)
+
+  word_size = text.bytes.skip(0, word_chars)
+  if word_size > 0 { return word_size }
+  if text.starts_with("->") or text.starts_with("&&") or text.starts_with("||") { return 2 }
+  (_, size) = text.bytes.decode_char(0) else panic("a Str is UTF-8")
+  size
 }
 
 pub fn unexpected(wanted: Str, found: Str?) -> Mistake {
