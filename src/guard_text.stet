@@ -3,8 +3,10 @@ part proofs/guard_text
 
 import ./guard { Bit, Guard }
 import ./guard_grammar { is_operand, is_product, is_sum, means, products_join, sums_join }
-import ./power_table { Signals, find_signal, names_only }
-import ./syntax { Mistake, is_name, unexpected }
+import ./power_table { Signals, are_well_named, find_signal, names_only }
+import ./syntax {
+  Mistake, is_name, is_plain, splits_around, splits_at, token_list, word_is_one_token, unexpected,
+}
 
 type Operator = conjunction | disjunction
 
@@ -135,21 +137,55 @@ fn balanced(operands: [Guard], operator: Operator) -> Guard {
 
 // Returns the guard's text, with only the parentheses that it needs.
 pub fn format(guard: Guard, signals: Signals) -> Text {
-  proved require names_only(guard, signals)
+  proved require names_only(guard, signals), are_well_named(signals)
+  claim is_plain(result.bytes) and means(token_list(result.bytes), guard, signals)
+  claim is_written(result.bytes, guard, form_of(guard), signals)
 
   match guard {
-    :constant(value) => "{value}"
-    :signal(bit) => signals.get(bit) else panic("a guard names only declared signals")
-    :negated(inner) => "!" + enclosed(format(inner, signals), inner is :both(_, _) | :either(_, _))
+    :constant(value) => {
+      proof atom_is_written(if value { "true" } else { "false" }, guard, signals)
+      "{value}"
+    }
+    :signal(bit) => {
+      name = signals.get(bit) else panic("a guard names only declared signals")
+      proof atom_is_written(name.bytes, guard, signals)
+      name
+    }
+    :negated(inner) => {
+      operand = format_as(:operand, inner, signals)
+      proof negation_is_written(operand.bytes, inner, signals)
+      "!{operand}"
+    }
     :both(left, right) => {
-      first = enclosed(format(left, signals), left is :either(_, _))
-      second = enclosed(format(right, signals), right is :either(_, _))
+      first = format_as(:product, left, signals)
+      second = format_as(:product, right, signals)
+      proof product_is_written(first.bytes, left, second.bytes, right, signals)
       "{first} & {second}"
     }
-    :either(left, right) => "{format(left, signals)} | {format(right, signals)}"
+    :either(left, right) => {
+      first = format(left, signals)
+      second = format(right, signals)
+      proof sum_is_written(first.bytes, left, second.bytes, right, signals)
+      "{first} | {second}"
+    }
   }
 }
 
-fn enclosed(take text: Text, needs_parentheses: Bool) -> Text {
-  if needs_parentheses { "({text})" } else { text }
+// The grammar's forms, from the one that binds most tightly.
+type Form = operand | product | sum
+
+table form_of(guard: Guard) -> Form {
+  :either(_, _) => :sum
+  :both(_, _)   => :product
+  else          => :operand
+}
+
+// Adds parentheses if the guard binds less tightly than this form.
+fn format_as(form: Form, guard: Guard, signals: Signals) -> Text {
+  proved require names_only(guard, signals), are_well_named(signals)
+  claim is_written(result.bytes, guard, form, signals)
+
+  text = format(guard, signals)
+  proof parentheses_are_written(text.bytes, guard, signals)
+  if Int(form_of(guard)) > Int(form) { "({text})" } else { text }
 }
