@@ -2,24 +2,76 @@
 import idmap { Id }
 import ./guard { Bit, is_high }
 import ./guard_text
-import ./power_table { PowerTable, State, Transition }
-
-pub fn format(power: PowerTable) -> Text {
-  signals = power.signals.keys().sorted().map(bit => "signal {signal_name(power, bit)} {bit}\n")
-  states = power.states_in_order().map(state => "state {state_with_kind(power, state)}\n")
-  var transitions = List<Text>()
-  for state in power.states_in_order() {
-    for id in power.in_order(power.sources.members_of(state)) {
-      transitions.push("transition {transition(power, id)}\n")
-    }
-  }
-
-  sections = [signals.join(""), states.join(""), transitions.join("")]
-  sections.filter(section => not section.is_empty()).join("\n")
+import ./power_table { PowerTable, Transition }
+import ./syntax { is_plain, splits_around, splits_at, three_words, token_list, word_is_one_token }
+import ./table_grammar {
+  Entry, declares, describes, has_entry, has_line_for, is_arrow, is_true_of, is_whole_lines,
+  kind_word, line_is_added,
 }
 
-fn state_with_kind(power: PowerTable, state: Id<State>) -> Text {
-  "{power.states.name_of(state)} {power.states.at(state).kind.name}"
+// A blank line comes before the first state, and before the first transition.
+pub fn format(power: PowerTable) -> Text {
+  claim describes(result.bytes.line_list(), power)
+
+  entries = entries_in_order(power)
+  var text = ""
+  for at, entry in entries {
+    invariant is_whole_lines(text.bytes) and is_true_of(text.bytes.line_list(), power)
+    invariant every done in entries[..at] { has_line_for(text.bytes.line_list(), power, done) }
+
+    if at > 0 and keyword(entries[at - 1]) != keyword(entry) { add_line(edit text, "") }
+    add_line(edit text, line_for(power, entry))
+  }
+
+  text
+}
+
+fn add_line(edit text: Text, line: Str) {
+  proved require is_whole_lines(text.bytes), is_plain(line.bytes)
+  claim is_whole_lines(text.bytes)
+    and text.bytes.line_list() == (old text).bytes.line_list() + [line.bytes]
+
+  proof line_is_added(text.bytes, line.bytes)
+  text.add("{line}\n")
+}
+
+fn entries_in_order(power: PowerTable) -> List<Entry> {
+  claim every entry: Entry { result.has(entry) == has_entry(power, entry) }
+
+  power.signals.keys().sorted().map(bit => Entry.signal(bit))
+    + power.states_in_order().map(state => Entry.state(state))
+    + power.transitions_in_order().map(id => Entry.transition(id))
+}
+
+table keyword(entry: Entry) -> Str {
+  :signal(_)     => "signal"
+  :state(_)      => "state"
+  :transition(_) => "transition"
+}
+
+fn line_for(power: PowerTable, entry: Entry) -> Text {
+  proved require has_entry(power, entry)
+  claim is_plain(result.bytes) and declares(token_list(result.bytes), power, entry)
+
+  match entry {
+    :signal(bit) => {
+      name = signal_name(power, bit)
+      proof three_words("signal", name.bytes, signed_decimal(bit))
+      "signal {name} {bit}"
+    }
+    :state(state) => {
+      name = power.states.name_of(state)
+      kind = power.states.at(state).kind
+      proof three_words("state", name.bytes, kind_word(kind))
+      "state {name} {kind.name}"
+    }
+    :transition(id) => {
+      arrow = transition(power, id)
+      proof word_is_one_token("transition")
+      proof splits_at("transition", ' ', arrow.bytes)
+      "transition {arrow}"
+    }
+  }
 }
 
 pub fn signal_name(power: PowerTable, bit: Bit) -> Str {
@@ -29,10 +81,17 @@ pub fn signal_name(power: PowerTable, bit: Bit) -> Str {
 // Returns a line such as `S3 -> S0 when lid`.
 pub fn transition(power: PowerTable, id: Id<Transition>) -> Text {
   require power.transitions.has(id)
+  claim is_plain(result.bytes) and is_arrow(token_list(result.bytes), power, id)
 
   from = power.states.name_of(power.source(id))
   to = power.states.name_of(power.target(id))
   condition = guard_of(power, id)
+  proof word_is_one_token(from.bytes)
+  proof word_is_one_token(to.bytes)
+  proof word_is_one_token("true")
+  proof word_is_one_token("when")
+  proof splits_around(from.bytes, "->", to.bytes)
+  proof splits_around(from.bytes + " -> " + to.bytes, "when", condition.bytes)
   if condition == "true" { "{from} -> {to}" } else { "{from} -> {to} when {condition}" }
 }
 

@@ -53,3 +53,17 @@ proof fn blanks_are_skipped(line: [u8], is_apart: Bool, count: Int) {
 
   if count > 0 { blanks_are_skipped(line[1..], true, count - 1) }
 }
+
+pub proof fn three_words(first: [u8], second: [u8], third: [u8]) {
+  require every word in [first, second, third] {
+    word.size > 0 and every c in word { is_word_char(c) }
+  }
+
+  spec line = first + " " + second + " " + third
+  claim is_plain(line) and token_list(line) == [first, second, third]
+
+  word_is_one_token(first)
+  word_is_one_token(second)
+  word_is_one_token(third)
+  splits_around(first, second, third)
+}

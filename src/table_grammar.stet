@@ -1,0 +1,82 @@
+// What a table's text means. The writer in table_text.stet and the reader in edits.stet are both
+// proved against this.
+part proofs/table_grammar
+
+import idmap { Id }
+import ./guard { Bit }
+import ./guard_grammar { means }
+import ./power_table { Kind, PowerTable, State, Transition }
+import ./syntax { is_plain, token_list }
+
+// Something in a table that has a line of its own.
+pub type Entry = signal(Bit) | state(Id<State>) | transition(Id<Transition>)
+
+pub spec fn has_entry(power: PowerTable, entry: Entry) -> Bool {
+  match entry {
+    :signal(bit) => power.signals.has(bit)
+    :state(state) => power.states.has(state)
+    :transition(id) => power.transitions.has(id)
+  }
+}
+
+// True if the lines declare all that's in the table, and nothing else. It doesn't say in what
+// order, or that no line is repeated.
+pub spec fn describes(lines: [[u8]], power: PowerTable) -> Bool {
+  is_true_of(lines, power) and every entry: Entry {
+    if has_entry(power, entry) { has_line_for(lines, power, entry) }
+  }
+}
+
+pub spec fn is_true_of(lines: [[u8]], power: PowerTable) -> Bool {
+  every line in lines {
+    token_list(line).size == 0 or any entry: Entry { declares(token_list(line), power, entry) }
+  }
+}
+
+pub spec fn has_line_for(lines: [[u8]], power: PowerTable, entry: Entry) -> Bool {
+  any line in lines { declares(token_list(line), power, entry) }
+}
+
+pub spec fn declares(tokens: [[u8]], power: PowerTable, entry: Entry) -> Bool {
+  opaque
+
+  if tokens.size == 0 or not has_entry(power, entry) { return false }
+  match entry {
+    :signal(bit) => tokens.size == 3
+      and tokens[0] == "signal"
+      and power.signals.get(bit) is some(name)
+      and tokens[1] == name.bytes
+      and parsed_int(tokens[2]) == bit
+    :state(state) => tokens.size == 3
+      and tokens[0] == "state"
+      and names(tokens[1], power, state)
+      and tokens[2] == kind_word(power.states.at(state).kind)
+    :transition(id) => tokens[0] == "transition" and is_arrow(tokens[1..], power, id)
+  }
+}
+
+// FROM -> TO [when GUARD]
+pub spec fn is_arrow(tokens: [[u8]], power: PowerTable, id: Id<Transition>) -> Bool {
+  if tokens.size < 3 or not power.transitions.has(id) { return false }
+  guard = power.transitions.at(id).guard
+  names(tokens[0], power, power.sources.owner_of(id))
+    and tokens[1] == "->"
+    and names(tokens[2], power, power.targets.owner_of(id))
+    and if tokens.size == 3 {
+      every word: u64 { guard.is_true_on(word) }
+    } else {
+      tokens[3] == "when" and means(tokens[4..], guard, power.signals)
+    }
+}
+
+pub spec fn names(token: [u8], power: PowerTable, state: Id<State>?) -> Bool {
+  state is some(id) and power.states.has(id) and power.states.name_of(id).bytes == token
+}
+
+pub spec fn kind_word(kind: Kind) -> [u8] {
+  match kind {
+    :active => "active"
+    :sleep => "sleep"
+    :off => "off"
+  }
+}
