@@ -2,6 +2,7 @@
 import ./guard { Bit, word_bits }
 import ./power_table { Kind }
 import ./syntax { Mistake, is_name, is_valid_name }
+import ./table_grammar { kind_word }
 
 // `guard` has the tokens after `when`, if there is one.
 pub data Arrow { from: Str, to: Str, guard: [Str]? }
@@ -16,6 +17,28 @@ pub spec fn Declaration.is_well_named(self) -> Bool {
   match self {
     :signal(name, _) | :state(name, _) => is_valid_name(name)
     :transition(_) => true
+  }
+}
+
+pub spec fn Declaration.is_spelled(self, tokens: [Str]) -> Bool {
+  match self {
+    :signal(name, bit) => tokens.size == 3
+      and tokens[0] == "signal"
+      and tokens[1] == name
+      and parsed_int(tokens[2].bytes) == bit
+    :state(name, kind) => tokens.size == 3
+      and tokens[0] == "state"
+      and tokens[1] == name
+      and tokens[2].bytes == kind_word(kind)
+    :transition(arrow) => tokens.size >= 4
+      and tokens[0] == "transition"
+      and tokens[1] == arrow.from
+      and tokens[2] == "->"
+      and tokens[3] == arrow.to
+      and match arrow.guard {
+        some(guard) => tokens.size > 4 and tokens[4] == "when" and tokens[5..] == guard
+        none => tokens.size == 4
+      }
   }
 }
 
@@ -51,7 +74,11 @@ pub fn Verb.usage(self) -> Text { "{@name} {@operands}".trim_end() }
 
 // Returns none for a line that has no tokens.
 pub fn parse(tokens: [Str]) -> Command? {
-  claim if succeeds and result is some(:declare(declaration)) { declaration.is_well_named() }
+  claim if succeeds and result is some(:declare(declaration)) {
+    declaration.is_well_named() and declaration.is_spelled(tokens)
+  }
+
+  claim if succeeds { (result is none) == tokens.is_empty() }
 
   first = try tokens.first()
   verb = Verb.from_name(first)

@@ -2,25 +2,38 @@
 import idmap { Id }
 import ./commands { Arrow, Declaration, Removal }
 import ./guard { Guard }
+import ./guard_grammar { means }
 import ./guard_text { signal_named }
 import ./power_table { PowerTable, Refusal, State, Transition, names_only }
 import ./syntax { Mistake, tokens_of }
+import ./table_grammar { Entry, adds, declares, describes, line_is_read }
 import ./table_text
 
 pub data BadLine { number: Int, message: Text }
 
-pub fn declare(edit power: PowerTable, declaration: Declaration) {
+// Returns what it added.
+pub fn declare(edit power: PowerTable, declaration: Declaration) -> Entry {
   proved require declaration.is_well_named()
   claim if fails { identical(power, old power) }
 
+  // It adds just what the line says.
+  claim if succeeds {
+    adds(old power, power, result) and every tokens: List<Str> {
+      if declaration.is_spelled(tokens) { declares(tokens, power, result) }
+    }
+  }
+
   {
     match declaration {
-      :signal(name, bit) => power.add_signal(name, bit)
-      :state(name, kind) => _ = power.add_state(name, kind)
+      :signal(name, bit) => {
+        power.add_signal(name, bit)
+        Entry.signal(bit)
+      }
+      :state(name, kind) => Entry.state(power.add_state(name, kind))
       :transition(arrow) => {
         from = state_named(power, arrow.from)
         to = state_named(power, arrow.to)
-        _ = power.add_transition(from, to, guard_of(power, arrow))
+        Entry.transition(power.add_transition(from, to, guard_of(power, arrow)))
       }
     }
   } catch Refusal(refusal) {
@@ -56,12 +69,21 @@ pub fn remove(edit power: PowerTable, removal: Removal) -> List<Text> {
 
 // Builds the table that a text describes, which needn't be finished.
 pub fn read_table(text: Str) -> PowerTable {
+  claim if succeeds { describes(text.lines(), result) }
+
   var power = PowerTable.new()
-  for index, line in text.lines() {
+  lines = text.lines()
+  for index, line in lines {
+    invariant describes(lines[..index], power)
+
     {
       match commands.parse(tokens_of(line)) {
         none => {}
-        some(:declare(declaration)) => declare(edit power, declaration)
+        some(:declare(declaration)) => {
+          spec before = power
+          added = declare(edit power, declaration)
+          proof line_is_read(lines[..index], line.bytes, before, power, added)
+        }
         some(_) => fail Mistake { message: "a table has only signal, state and transition lines" }
       }
     } catch mistake {
@@ -73,13 +95,21 @@ pub fn read_table(text: Str) -> PowerTable {
 }
 
 pub fn state_named(power: PowerTable, name: Str) -> Id<State> {
-  claim if succeeds { power.states.has(result) }
+  claim if succeeds {
+    power.states.has(result) and power.states.name_of(result) == name
+  }
 
   power.states.find(name) else fail Mistake { message: "there's no state named {name}" }
 }
 
 fn guard_of(power: PowerTable, arrow: Arrow) -> Guard {
   claim if succeeds { names_only(result, power.signals) }
+  claim if succeeds {
+    match arrow.guard {
+      some(tokens) => means(tokens, result, power.signals)
+      none => result == :constant(true)
+    }
+  }
 
   tokens = arrow.guard else return :constant(true)
   guard_text.parse(tokens, power.signals)

@@ -19,7 +19,7 @@ fn run(edit power: PowerTable, line: Str) -> Text {
   {
     match commands.parse(tokens_of(line)) {
       some(:declare(declaration)) => {
-        declare(edit power, declaration)
+        _ = declare(edit power, declaration)
         ""
       }
       some(:remove(removal)) => remove(edit power, removal).join("; ")

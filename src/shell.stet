@@ -45,7 +45,7 @@ pub fn Shell.run(edit self, line: Str) {
   command = commands.parse(tokens) else return
   match command {
     :declare(declaration) => {
-      edits.declare(edit @power, declaration)
+      _ = edits.declare(edit @power, declaration)
       @note_change()
     }
     :remove(removal) => {
@@ -63,7 +63,7 @@ pub fn Shell.run(edit self, line: Str) {
 pub fn rehearse(edit power: PowerTable, line: Str) {
   tokens = tokens_of(line)
   match commands.parse(tokens) {
-    some(:declare(declaration)) => edits.declare(edit power, declaration)
+    some(:declare(declaration)) => _ = edits.declare(edit power, declaration)
     some(:remove(removal)) => _ = edits.remove(edit power, removal)
     some(:ask(question)) => _ = answers.answer(power, question)
     some(:check | :write(_) | :quit) | none => {}

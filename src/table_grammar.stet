@@ -4,7 +4,7 @@ part proofs/table_grammar
 
 import idmap { Id }
 import ./guard { Bit }
-import ./guard_grammar { means }
+import ./guard_grammar { keeps_signals, meaning_is_kept, means }
 import ./power_table { Kind, PowerTable, State, Transition }
 import ./syntax { is_plain, token_list }
 

@@ -201,3 +201,56 @@ pub proof fn products_join(
 
   claim is_product(tokens, signals, word, left and right)
 }
+
+// ## More signals
+
+pub spec fn keeps_signals(before: Signals, after: Signals) -> Bool {
+  every bit: Bit {
+    if before.has(bit) { after.get(bit) == before.get(bit) }
+  }
+}
+
+// Declaring another signal doesn't change what an earlier guard means.
+pub proof fn meaning_is_kept(tokens: [[u8]], guard: Guard, before: Signals, after: Signals) {
+  require keeps_signals(before, after), means(tokens, guard, before)
+
+  claim means(tokens, guard, after)
+
+  prove every word: u64 { is_sum(tokens, after, word, guard.is_true_on(word)) } by {
+    value_is_kept(tokens, before, after, word, guard.is_true_on(word))
+  }
+}
+
+proof fn value_is_kept(tokens: [[u8]], before: Signals, after: Signals, word: u64, value: Bool) {
+  require keeps_signals(before, after)
+  decreases tokens.size
+
+  claim if is_operand(tokens, before, word, value) { is_operand(tokens, after, word, value) }
+  claim if is_product(tokens, before, word, value) { is_product(tokens, after, word, value) }
+  claim if is_sum(tokens, before, word, value) { is_sum(tokens, after, word, value) }
+
+  if tokens.size > 1 {
+    value_is_kept(tokens[1..], before, after, word, not value)
+    value_is_kept(tokens[1..tokens.size - 1], before, after, word, value)
+  }
+
+  prove every at in 0..tokens.size {
+    every left: Bool {
+      every right: Bool {
+        (if (tokens[at] == "&" or tokens[at] == "&&")
+            and is_product(tokens[..at], before, word, left)
+            and is_product(tokens[at + 1..], before, word, right) {
+          is_product(tokens, after, word, left and right)
+        })
+          and if (tokens[at] == "|" or tokens[at] == "||")
+              and is_sum(tokens[..at], before, word, left)
+              and is_sum(tokens[at + 1..], before, word, right) {
+                is_sum(tokens, after, word, left or right)
+              }
+      }
+    }
+  } by {
+    value_is_kept(tokens[..at], before, after, word, left)
+    value_is_kept(tokens[at + 1..], before, after, word, right)
+  }
+}
