@@ -4,6 +4,7 @@ import io
 import ./checks { is_finished }
 import ./power_table { PowerTable }
 import ./syntax { Mistake }
+import ./table_grammar { comments_are_ignored, describes }
 import ./table_text
 
 // `seen` is what the file held when this shell last read or wrote it.
@@ -15,8 +16,18 @@ const header = "# Written by power-table, which doesn't keep comments.\n\n"
 pub fn Destination.write(edit self, power: PowerTable, should_overwrite: Bool) {
   proved require is_finished(power)
 
+  // All that's saved or printed is that table, and it only succeeds once one of those has.
+  claim before Snapshot.replace_if_unchanged(_, _, saved, _) { describes(saved.line_list(), power) }
+  claim before io.write_stdout(printed) { describes(printed.line_list(), power) }
+  claim never uses files except [files.read, Snapshot.replace_if_unchanged]
+  claim if succeeds {
+    Snapshot.replace_if_unchanged returned _ or io.write_stdout returned _
+  }
+
   :file(path, seen) = edit self else return io.write_stdout(table_text.format(power))
-  text = header + table_text.format(power)
+  body = table_text.format(power)
+  proof comments_are_ignored(header.bytes, body.bytes, power)
+  text = header + body
   {
     if should_overwrite { seen = file_changes.snapshot(path) }
     seen.replace_if_unchanged(path, text)

@@ -6,7 +6,10 @@ import ./guard_grammar { means }
 import ./guard_text { signal_named }
 import ./power_table { PowerTable, Refusal, State, Transition, names_only }
 import ./syntax { Mistake, tokens_of }
-import ./table_grammar { Entry, adds, declares, describes, line_is_read }
+import ./table_grammar {
+  Entry, adds, declares, describes, describes_one_table, has_no_byte_order_mark, is_same_table,
+  line_is_read,
+}
 import ./table_text
 
 pub data BadLine { number: Int, message: Text }
@@ -92,6 +95,16 @@ pub fn read_table(text: Str) -> PowerTable {
   }
 
   power
+}
+
+// What's written for a table never reads back as another. That it isn't refused is only tested.
+pub proof fn reads_back(text: Str, power: PowerTable) {
+  require describes(text.bytes.line_list(), power)
+
+  claim if read_table(text) returns back { is_same_table(back, power) }
+
+  has_no_byte_order_mark(text.bytes, power)
+  if read_table(text) returns back { describes_one_table(text.bytes.line_list(), back, power) }
 }
 
 pub fn state_named(power: PowerTable, name: Str) -> Id<State> {

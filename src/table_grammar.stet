@@ -4,7 +4,7 @@ part proofs/table_grammar
 
 import idmap { Id }
 import ./guard { Bit }
-import ./guard_grammar { keeps_signals, meaning_is_kept, means }
+import ./guard_grammar { has_one_meaning, keeps_signals, meaning_is_kept, means }
 import ./power_table { Kind, PowerTable, State, Transition }
 import ./syntax { is_plain, token_list }
 
@@ -79,4 +79,44 @@ pub spec fn kind_word(kind: Kind) -> [u8] {
     :sleep => "sleep"
     :off => "off"
   }
+}
+
+// True if the tables have the same signals on the same bits, the same states of the same kinds,
+// and the same transitions, whose guards hold on the same words.
+pub spec fn is_same_table(a: PowerTable, b: PowerTable) -> Bool {
+  is_within(a, b) and is_within(b, a)
+}
+
+spec fn is_within(a: PowerTable, b: PowerTable) -> Bool {
+  every entry: Entry {
+    if has_entry(a, entry) {
+      any twin: Entry { are_alike(a, entry, b, twin) }
+    }
+  }
+}
+
+spec fn are_alike(a: PowerTable, entry: Entry, b: PowerTable, twin: Entry) -> Bool {
+  if not has_entry(a, entry) or not has_entry(b, twin) { return false }
+  match (entry, twin) {
+    (:signal(x), :signal(y)) => x == y and a.signals.get(x) == b.signals.get(y)
+    (:state(x), :state(y)) =>
+      a.states.name_of(x) == b.states.name_of(y) and a.states.at(x).kind == b.states.at(y).kind
+    (:transition(x), :transition(y)) => a.states.name_of(a.source(x))
+        == b.states.name_of(b.source(y))
+      and a.states.name_of(a.target(x)) == b.states.name_of(b.target(y))
+      and every word: u64 {
+        a.transitions.at(x).guard.is_true_on(word) == b.transitions.at(y).guard.is_true_on(word)
+      }
+    else => false
+  }
+}
+
+// A text never describes two different tables.
+pub proof fn describes_one_table(lines: [[u8]], a: PowerTable, b: PowerTable) {
+  require describes(lines, a), describes(lines, b)
+
+  claim is_same_table(a, b)
+
+  has_twins(lines, a, b)
+  has_twins(lines, b, a)
 }
