@@ -78,3 +78,17 @@ test "a removal leaves the rest in order" {
   expect run(edit power, "remove signal button") == ""
   expect table_text.format(power) == "signal lid 5\n\nstate nap sleep\nstate off off\n"
 }
+
+// The proofs don't say that a written table is accepted, and this limit is the likeliest way that
+// one wouldn't be.
+test "a guard that's nested as deeply as it can be is still accepted once it's written" {
+  (opening, closing, levels) =
+    each(("!", "", 1), ("lid & (button | ", ")", 1), ("!(button | ", ")", 2))
+  count = 999 / levels
+  guard = opening.repeat(count) + "!".repeat(999 % levels) + "lid" + closing.repeat(count)
+  var power = read_table(sample + "state deep sleep")
+  expect run(edit power, "transition deep -> on when ({guard})") == "the guard is nested too deeply"
+  expect run(edit power, "transition deep -> on when {guard}") == ""
+  text = table_text.format(power)
+  expect text.ends_with(" when {guard}\n") and table_text.format(read_table(text)) == text
+}

@@ -34,3 +34,37 @@ test "a wake path may go through another sleep, but not through off" {
   expect states_on_path(power, s[2], :active) == some([s[1], s[0]])
   expect shortest_path(power, s[3], :active) is none
 }
+
+type Number = Int where 0 <= it < 7
+
+// Counts the transitions to the goal by trying every walk, from the shortest up.
+fn fewest_steps(kinds: [Kind], edges: [(Int, Int)], start: Int, goal: Kind) -> Int? {
+  var ends: List<Int> = [start]
+  for steps in 0..kinds.size {
+    if ends.any(end => kinds[end] == goal) { return steps }
+    ends = edges.filter(((from, _)) => ends.has(from) and kinds[from] != :off).map(((_, to)) => to)
+  }
+
+  none
+}
+
+test "a path can be walked, and none is shorter" (drawn: List<(Number, Number)>) {
+  kinds: List<Kind> = [:sleep, :sleep, :sleep, :sleep, :sleep, :active, :off]
+  var edges = List<(Int, Int)>()
+  for (from, to) in drawn { edges.push_unique((from, to)) }
+  (power, states) = table_of(kinds, edges)
+  for goal in [Kind.active, :off] {
+    for number, start in states {
+      path = shortest_path(power, start, goal)
+      expect path?.size == fewest_steps(kinds, edges, number, goal)
+      var here = start
+      steps = path else continue
+      for id in steps {
+        expect power.source(id) == here and power.states.at(here).kind != :off
+        here = power.target(id)
+      }
+
+      expect power.states.at(here).kind == goal
+    }
+  }
+}

@@ -34,11 +34,11 @@ awk 'BEGIN {
 }' > expected
 grep '^error' err | cmp - expected
 
-# The deepest guard that's accepted can be compared, written and read back.
+# The deepest guard that's accepted, which is the negated one, can be compared, written and read back.
 awk 'BEGIN {
   print "signal a 0\nsignal b 1\nstate on active\nstate off off"
   guard = "a"
-  for (depth = 0; depth < 990; depth++) guard = "a & (b | " guard ")"
+  for (depth = 0; depth < 997; depth++) guard = "a & (b | " guard ")"
   print "transition on -> off when", guard
   print "transition on -> on when !(" guard ")\nwrite"
 }' | "$PROGRAM" deep.power 2> err
