@@ -2,7 +2,7 @@
 import ./guard { Bit, word_bits }
 import ./power_table { Kind }
 import ./syntax { Mistake, is_name, is_valid_name }
-import ./table_grammar { kind_word }
+import ./table_grammar { is_declaration, kind_word }
 
 // `guard` has the tokens after `when`, if there is one.
 pub data Arrow { from: Str, to: Str, guard: [Str]? }
@@ -79,6 +79,7 @@ pub fn parse(tokens: [Str]) -> Command? {
   }
 
   claim if succeeds { (result is none) == tokens.is_empty() }
+  claim if succeeds { (result is some(:declare(_))) == is_declaration(tokens) }
 
   first = try tokens.first()
   verb = Verb.from_name(first)

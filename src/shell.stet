@@ -7,7 +7,8 @@ import ./commands
 import ./destination { Destination }
 import ./edits
 import ./power_table { PowerTable }
-import ./syntax { Mistake, tokens_of }
+import ./syntax { Mistake, token_list, tokens_of }
+import ./table_grammar { Entry, adds, declares, is_declaration }
 
 // How many stranded states are named after a change. `check` names them all.
 const names_in_a_remark = 6
@@ -18,6 +19,13 @@ pub type Shell {
   pub readonly has_unwritten_changes: Bool = false,
   pub readonly wants_to_quit: Bool = false,
 }
+  // Every change counts as unwritten, and only a write that succeeded clears that.
+  claim every method { @has_unwritten_changes or identical(@power, old @power) }
+  claim every method {
+    if old @has_unwritten_changes and not @has_unwritten_changes {
+      any Destination.write(_, written, _) returned _ { identical(written, @power) }
+    }
+  }
 
 pub fn Shell.new(take power: PowerTable, take destination: Destination) -> Shell {
   Shell { power, destination }
@@ -27,10 +35,11 @@ pub fn Shell.new(take power: PowerTable, take destination: Destination) -> Shell
 pub fn Shell.run(edit self, line: Str) {
   claim if fails { identical(@power, old @power) }
 
-  // Every change counts as unwritten, and only a write that succeeded clears that.
-  claim @has_unwritten_changes or identical(@power, old @power)
-  claim if old @has_unwritten_changes and not @has_unwritten_changes {
-    any Destination.write(_, written, _) returned _ { identical(written, @power) }
+  // A signal, state or transition line adds what it says, and nothing else.
+  claim if succeeds and is_declaration(token_list(line.bytes)) {
+    any added: Entry {
+      adds(old @power, @power, added) and declares(token_list(line.bytes), @power, added)
+    }
   }
 
   // A line that runs would have passed its rehearsal, and has the same effect on the table.

@@ -37,6 +37,10 @@ pub spec fn has_line_for(lines: [[u8]], power: PowerTable, entry: Entry) -> Bool
   any line in lines { declares(token_list(line), power, entry) }
 }
 
+pub spec fn is_declaration(tokens: [[u8]]) -> Bool {
+  tokens.size > 0 and (tokens[0] == "signal" or tokens[0] == "state" or tokens[0] == "transition")
+}
+
 pub spec fn declares(tokens: [[u8]], power: PowerTable, entry: Entry) -> Bool {
   opaque
 
@@ -79,6 +83,21 @@ pub spec fn kind_word(kind: Kind) -> [u8] {
     :sleep => "sleep"
     :off => "off"
   }
+}
+
+// True if the second table is the first with this one entry added.
+pub spec fn adds(before: PowerTable, after: PowerTable, added: Entry) -> Bool {
+  not has_entry(before, added)
+    and has_entry(after, added)
+    and (every bit: Bit {
+      added == :signal(bit) or after.signals.get(bit) == before.signals.get(bit)
+    })
+    and (every state: Id<State> {
+      added == :state(state) or after.agrees_on_state(before, state)
+    })
+    and every id: Id<Transition> {
+      added == :transition(id) or after.agrees_on_transition(before, id)
+    }
 }
 
 // True if the tables have the same signals on the same bits, the same states of the same kinds,

@@ -29,21 +29,6 @@ pub proof fn line_is_added(text: [u8], line: [u8]) {
 
 // ## Reading
 
-// True if the second table is the first with this one entry added.
-pub spec fn adds(before: PowerTable, after: PowerTable, added: Entry) -> Bool {
-  not has_entry(before, added)
-    and has_entry(after, added)
-    and (every bit: Bit {
-      added == :signal(bit) or after.signals.get(bit) == before.signals.get(bit)
-    })
-    and (every state: Id<State> {
-      added == :state(state) or after.agrees_on_state(before, state)
-    })
-    and every id: Id<Transition> {
-      added == :transition(id) or after.agrees_on_transition(before, id)
-    }
-}
-
 proof fn declaration_is_kept(
   tokens: [[u8]],
   before: PowerTable,
