@@ -19,6 +19,10 @@
 5. A guard's answer on a signal word depends only on the bits that it names.
 6. Every transition can be taken: both of its states exist, and its guard holds on some word.
 7. The text that's written is the table that was checked, and reads back as that table.
+8. No two signals share a name or a bit, and no two states share a name.
+9. A command changes only what it names, along with a removed state's transitions. A refused command
+   leaves the table as it was.
+10. A change counts as unwritten until a write succeeds.
 
 ## Other rules
 - A finished table has at least one active state and one off state. It may have several of each, and
@@ -36,5 +40,6 @@
   any line would be refused. To keep an unfinished table, copy what `show` prints into the file.
 - The remark after a change names at most six states for each problem, and `check` names them all.
 - Piped lines go on after one is refused, so a later `write` saves the table without that line.
+- A guard is written with `&`, `|` and only the parentheses that it needs, however it was typed.
 - At a terminal, none of a paste runs until all of its changes would be accepted. Quitting with
   unwritten changes asks first, and a second Ctrl-D counts as yes.

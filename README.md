@@ -67,12 +67,33 @@ found a problem, and 2 if the file can't be read as a table.
   signals and holds on some word. A well-formed transition is refused only if its guard overlaps
   another or can never hold.
 - A guard's answer depends only on the bits that it names.
-- A refused command leaves the table as it was. Removing a state removes its transitions and no others.
+- A name is one word, and no two signals or two states share one.
+- A refused command leaves the table as it was. A `signal`, `state` or `transition` line that's
+  accepted adds what it says and changes nothing else.
+- Removing a signal or a transition changes nothing else. Removing a state also removes its own
+  transitions, and changes nothing else. Finding the one that a `remove` line names is only tested.
+- The text that's saved or printed by `write` declares every signal, state and transition of the
+  table that was checked, and no others. If that text is accepted when it's read back, it gives the
+  same signals, states and transitions, with guards that hold on the same words. That it's accepted
+  is only tested, and so is the order of its lines.
+- Every change counts as unwritten until a write of the table succeeds. At a terminal, quitting
+  doesn't drop unwritten changes unless that was agreed to. Reading the answer is only tested.
+- The terminal's check of a line passes every line that would run, and leaves the same table. Of the
+  lines that it passes, only `check`, `write` and `overwrite` can still be refused. Applying that
+  check to a whole paste is only tested.
+
+These are about calls that return, so they don't rule out a panic or a hang. What a text means is
+defined by `token_list` in src/syntax.stet, src/guard_grammar.stet and src/table_grammar.stet, and
+the longer proofs about it are in src/proofs/.
 
 ## What's only tested
-- That a typed line means what it says, and that the written text is the checked table and reads
-  back as it. Random sessions are compared with a plain model.
-- The wording of messages, the paths that `path` prints, completion and the line editor.
-- That a write is all or nothing through a crash, and doesn't replace someone else's change.
+- That a valid line is accepted, up to the limit on nesting. Random sessions with generated guards
+  are compared with a plain model, as are the tables that they write and read back.
+- The wording of messages, including which states `check` and the remarks name, and the warning
+  about unwritten changes at the end of piped input.
+- That the paths that `path` prints are real and shortest, how `step` reads its word, completion and
+  the line editor.
+- Opening the file, and that a write goes to it, is all or nothing through a crash, and doesn't
+  replace someone else's change.
 - That the program doesn't panic or hang. A table of 20,000 states is read and checked in under a
   second. Comparing guards is a satisfiability problem, so one that's built to be hard can be slow.
