@@ -69,6 +69,7 @@ pub spec fn is_atom(token: [u8], signals: Signals, word: u64, value: Bool) -> Bo
 pub proof fn has_one_meaning(tokens: [[u8]], a: Guard, b: Guard, signals: Signals) {
   require are_well_named(signals), means(tokens, a, signals), means(tokens, b, signals)
 
+  // Both values are the one that the calculator gets.
   claim every word: u64 { a.is_true_on(word) == b.is_true_on(word) } by {
     sum_is_calculated(cleared(), tokens, signals, word, a.is_true_on(word))
     sum_is_calculated(cleared(), tokens, signals, word, b.is_true_on(word))

@@ -35,6 +35,8 @@ fn parse_or(tokens: [Str], edit at: Size, signals: Signals) -> Guard {
   var terms: List<Guard> = [parse_and(tokens, edit at, signals)]
   while tokens.get(at) is some("|" | "||") {
     invariant every term in terms { names_only(term, signals) }
+
+    // The tokens read so far mean the terms so far.
     invariant old at < at <= tokens.size
       and is_chain(tokens[old at..at], terms, :disjunction, signals)
 
@@ -58,6 +60,8 @@ fn parse_and(tokens: [Str], edit at: Size, signals: Signals) -> Guard {
   var operands: List<Guard> = [parse_operand(tokens, edit at, signals)]
   while tokens.get(at) is some("&" | "&&") {
     invariant every operand in operands { names_only(operand, signals) }
+
+    // The tokens read so far mean the operands so far.
     invariant old at < at <= tokens.size
       and is_chain(tokens[old at..at], operands, :conjunction, signals)
 
@@ -142,10 +146,7 @@ pub fn format(guard: Guard, signals: Signals) -> Text {
   claim is_written(result.bytes, guard, form_of(guard), signals)
 
   match guard {
-    :constant(value) => {
-      proof atom_is_written(if value { "true" } else { "false" }, guard, signals)
-      "{value}"
-    }
+    :constant(value) => "{value}"
     :signal(bit) => {
       name = signals.get(bit) else panic("a guard names only declared signals")
       proof atom_is_written(name.bytes, guard, signals)

@@ -136,6 +136,7 @@ pub proof fn describes_one_table(lines: [[u8]], a: PowerTable, b: PowerTable) {
 
   claim is_same_table(a, b)
 
+  // Each table has a twin for every entry of the other.
   has_twins(lines, a, b)
   has_twins(lines, b, a)
 }

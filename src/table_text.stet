@@ -6,7 +6,7 @@ import ./power_table { PowerTable, Transition }
 import ./syntax { is_plain, splits_around, splits_at, three_words, token_list, word_is_one_token }
 import ./table_grammar {
   Entry, declares, describes, has_entry, has_line_for, is_arrow, is_true_of, is_whole_lines,
-  kind_word, line_is_added,
+  kind_word,
 }
 
 // A blank line comes before the first state, and before the first transition.
@@ -31,7 +31,6 @@ fn add_line(edit text: Text, line: Str) {
   claim is_whole_lines(text.bytes)
     and text.bytes.line_list() == (old text).bytes.line_list() + [line.bytes]
 
-  proof line_is_added(text.bytes, line.bytes)
   text.add("{line}\n")
 }
 
@@ -67,7 +66,6 @@ fn line_for(power: PowerTable, entry: Entry) -> Text {
     }
     :transition(id) => {
       arrow = transition(power, id)
-      proof word_is_one_token("transition")
       proof splits_at("transition", ' ', arrow.bytes)
       "transition {arrow}"
     }
@@ -89,7 +87,6 @@ pub fn transition(power: PowerTable, id: Id<Transition>) -> Text {
   proof word_is_one_token(from.bytes)
   proof word_is_one_token(to.bytes)
   proof word_is_one_token("true")
-  proof word_is_one_token("when")
   proof splits_around(from.bytes, "->", to.bytes)
   proof splits_around(from.bytes + " -> " + to.bytes, "when", condition.bytes)
   if condition == "true" { "{from} -> {to}" } else { "{from} -> {to} when {condition}" }

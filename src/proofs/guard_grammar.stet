@@ -148,27 +148,12 @@ proof fn operand_is_calculated(
 
   claim start.after(tokens, signals, word) == start.times(value)
 
-  reads_in_turn(start, tokens, 0, signals, word)
   spec next = start.press(tokens[0], signals, word)
-  if tokens.size == 1 {
-    atom_is_calculated(start, tokens[0], signals, word, value)
-  } else if tokens[0] == "!" {
+  if tokens.size > 1 and tokens[0] == "!" {
     operand_is_calculated(next, tokens[1..], signals, word, not value)
-  } else {
+  } else if tokens.size > 1 {
     sum_is_calculated(next, tokens[1..tokens.size - 1], signals, word, value)
   }
-}
-
-proof fn atom_is_calculated(
-  start: Calculator,
-  token: [u8],
-  signals: Signals,
-  word: u64,
-  value: Bool,
-) {
-  require are_well_named(signals), is_atom(token, signals, word, value)
-
-  claim start.press(token, signals, word) == start.times(value)
 }
 
 // ## The grammar's rules, one at a time

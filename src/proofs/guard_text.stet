@@ -81,16 +81,12 @@ proof fn atom_is_written(text: [u8], guard: Guard, signals: Signals) {
   }
 
   claim is_written(text, guard, :operand, signals)
-
-  word_is_one_token(text)
 }
 
 proof fn negation_is_written(text: [u8], inner: Guard, signals: Signals) {
   require is_written(text, inner, :operand, signals)
 
   claim is_written("!" + text, :negated(inner), :operand, signals)
-
-  splits_at([], '!', text)
 }
 
 proof fn parentheses_are_written(text: [u8], guard: Guard, signals: Signals) {

@@ -23,7 +23,6 @@ pub proof fn splits_at(before: [u8], c: u8, after: [u8]) {
 
   if before.size == 0 {
     prove line[1..] == after
-    prove tokens_from(after, false) == tokens_from(after, true)
   } else {
     spec size = token_size(before)
     prove token_size(line) == size
@@ -62,8 +61,5 @@ pub proof fn three_words(first: [u8], second: [u8], third: [u8]) {
   spec line = first + " " + second + " " + third
   claim is_plain(line) and token_list(line) == [first, second, third]
 
-  word_is_one_token(first)
-  word_is_one_token(second)
-  word_is_one_token(third)
   splits_around(first, second, third)
 }

@@ -4,29 +4,6 @@ part of table_grammar
 
 pub spec fn is_whole_lines(text: [u8]) -> Bool { text.size == 0 or text[text.size - 1] == '\n' }
 
-pub proof fn lines_join(first: [u8], second: [u8]) {
-  require is_whole_lines(first)
-  decreases first.size
-
-  claim (first + second).line_list() == first.line_list() + second.line_list()
-
-  if first.size > 0 {
-    spec end = first.find_or_end('\n')
-    prove (first + second).find_or_end('\n') == end
-    prove (first + second)[end + 1..] == first[end + 1..] + second
-    lines_join(first[end + 1..], second)
-  }
-}
-
-pub proof fn line_is_added(text: [u8], line: [u8]) {
-  require is_whole_lines(text), is_plain(line)
-
-  claim (text + line + "\n").line_list() == text.line_list() + [line]
-
-  lines_join(text, line + "\n")
-  prove (line + "\n").find_or_end('\n') == line.size
-}
-
 // ## Reading
 
 proof fn declaration_is_kept(
@@ -133,8 +110,6 @@ pub proof fn comments_are_ignored(header: [u8], text: [u8], power: PowerTable) {
   require describes(text.line_list(), power)
 
   claim describes((header + text).line_list(), power)
-
-  lines_join(header, text)
 }
 
 // `lines` drops a byte order mark, but a table's text has none to drop.
@@ -142,8 +117,4 @@ pub proof fn has_no_byte_order_mark(text: [u8], power: PowerTable) {
   require describes(text.line_list(), power)
 
   claim if text.line_list().first() is some(line) { not line.starts_with("\u{feff}") }
-
-  if text.line_list().first() is some(line) and line.starts_with("\u{feff}") {
-    prove token_list(line).size > 0 and token_list(line)[0][0] == line[0]
-  }
 }
