@@ -20,6 +20,7 @@ pub fn Destination.write(edit self, power: PowerTable, should_overwrite: Bool) {
   claim before Snapshot.replace_if_unchanged(_, _, saved, _) { describes(saved.line_list(), power) }
   claim before io.write_stdout(printed) { describes(printed.line_list(), power) }
   claim never uses files except [files.read, Snapshot.replace_if_unchanged]
+  claim never uses Stdout except [io.write_stdout]
   claim if succeeds {
     Snapshot.replace_if_unchanged returned _ or io.write_stdout returned _
   }
