@@ -34,7 +34,10 @@ pub fn routes_to(power: PowerTable, goal: Kind) -> Routes {
   claim every state: Id<State> { result.has(state) == has_path(power, state, goal) }
 
   var routes: Routes = Map(), found = List<Id<State>>()
-  for state in power.states.by_id.ids() {
+  states = power.states.by_id.ids()
+  for at, state in states {
+    // Each goal so far has a route.
+    invariant every seen in states[..at] { power.states.at(seen).kind != goal or routes.has(seen) }
     invariant are_real(power, goal, routes)
     invariant every other: Id<State> { routes.has(other) == found.has(other) }
 
@@ -46,9 +49,10 @@ pub fn routes_to(power: PowerTable, goal: Kind) -> Routes {
 
   var done: Size = 0
   while done < found.size {
-    invariant done <= found.size
-      and are_real(power, goal, routes)
-      and has_goals(power, goal, routes)
+    invariant done <= found.size and are_real(power, goal, routes)
+
+    // The goals keep the routes that they started with.
+    invariant has_goals(power, goal, routes)
 
     // `found` lists the states that have a route.
     invariant every other: Id<State> { routes.has(other) == found.has(other) }
