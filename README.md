@@ -71,7 +71,8 @@ found a problem, and 2 if the file can't be read as a table.
 - A refused command leaves the table as it was. A `signal`, `state` or `transition` line that's
   accepted adds what it says and changes nothing else.
 - Removing a signal or a transition changes nothing else. Removing a state also removes its own
-  transitions, and changes nothing else. Finding the one that a `remove` line names is only tested.
+  transitions, and changes nothing else. That a `remove` line removes just the one that it names is
+  only tested.
 - The text that's saved or printed by `write` declares every signal, state and transition of the
   table that was checked, and no others. If that text is accepted when it's read back, it gives the
   same signals, states and transitions, with guards that hold on the same words. That it's accepted
