@@ -233,6 +233,19 @@ test "leaving with unwritten changes needs a yes" with scenarios {
   })
 }
 
+test "a terminal that can't edit a line still asks before dropping changes" with scenarios {
+  with_tool(() => {
+    write_file("t", lamp)
+    shell = start_command("TERM=dumb t", has_terminal: true)
+    press(shell, "state nap sleep\r", "no wake path from nap")
+    press(shell, "state nap off\r", "there's already a state named nap")
+    press(shell, "quit\r", "Quit anyway?")
+    press(shell, "n\rpath off\r", "already there")
+    shell.type_text("quit\ry\r")
+    expect shell.wait_for_exit(1s) == 0 and read_file("t") == lamp
+  })
+}
+
 test "a removal is an unwritten change" with scenarios {
   with_tool(() => {
     shell = start_at_terminal()
