@@ -42,8 +42,12 @@ fn run_plain_lines(edit shell: Shell) -> u8 {
   exit_code
 }
 
-fn run(options: Options) -> u8 {
-  var shell = open_shell(options.file)
+fn run(edit shell: Shell) -> u8 {
+  // Only piped input can end with unwritten changes and no question.
+  claim if succeeds and shell.has_unwritten_changes {
+    Terminal.is_terminal(:input) returned false or last interactive.agrees_to_leave returned true
+  }
+
   if not Terminal.is_terminal(:input) { return run_plain_lines(edit shell) }
   interactive.run(edit shell) catch terminal.NoTerminal(_) { return run_plain_lines(edit shell) }
   0
@@ -51,7 +55,10 @@ fn run(options: Options) -> u8 {
 
 fn main() -> u8 {
   options = cli.read<Options>("power-table") catch e { return cli.report(e) }
-  run(options) catch failure {
+  {
+    var shell = open_shell(options.file)
+    run(edit shell)
+  } catch failure {
     io.print_error(match failure {
       BadLine(bad) => "power-table: line {bad.number} of the file: {bad.message}"
       else => "power-table: {failure}"
