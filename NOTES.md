@@ -43,3 +43,5 @@
 - A guard is written with `&`, `|` and only the parentheses that it needs, however it was typed.
 - At a terminal, none of a paste runs until all of its changes would be accepted. Quitting with
   unwritten changes asks first, and a second Ctrl-D counts as yes.
+- A terminal that the line editor can't draw on (`TERM=dumb`, or both outputs redirected) has no
+  completion or history, and runs a paste a line at a time. Quitting still asks, on standard error.

@@ -1,6 +1,7 @@
 // The shell at a terminal, with completion, history and a check of each line before it's entered.
 import io
 import screen_io { ScreenIo }
+import system
 import terminal
 import extra/prompt
 import extra/term_ui { Validation }
@@ -8,7 +9,8 @@ import ./completion { complete }
 import ./shell { Shell, rehearse }
 import ./syntax { Mistake }
 
-// Fails with NoTerminal, before it has run anything, if the terminal can't edit a line.
+const entry_label = "power> "
+
 pub fn run(edit shell: Shell) {
   // It doesn't end with unwritten changes unless that was agreed to.
   claim if succeeds and shell.has_unwritten_changes { last agrees_to_leave returned true }
@@ -16,7 +18,7 @@ pub fn run(edit shell: Shell) {
   io.print_error("Type help for the commands. Tab completes names.")
   shell.report_status()
 
-  var input = prompt.Input.new("power> ", [])
+  var input = prompt.Input.new(entry_label, [])
   input.show_suggestions = true
   loop {
     match read_entry(edit input, shell) {
@@ -36,7 +38,20 @@ fn read_entry(edit input: prompt.Input, shell: Shell) -> prompt.LineResult {
       complete: before => complete(shell.power, before),
       validate: (before, after) => validate(shell, "{before}{after}"),
     )
-  })
+  }) catch terminal.NoTerminal(_) {
+    read_plain_line(entry_label)
+  }
+}
+
+// For a terminal that the editor can't draw on, such as one with TERM=dumb.
+fn read_plain_line(label: Str) -> prompt.LineResult {
+  _ = Stderr.write(label)
+  line = io.read_stdin_line(system.no_limit) else {
+    io.print_error("")
+    return :eof
+  }
+
+  :text(line.utf8_lossy())
 }
 
 // A line that would be refused stays in the editor, to be corrected. An entry has several lines if
@@ -66,9 +81,15 @@ fn may_leave(shell: Shell) -> Bool { not shell.has_unwritten_changes or agrees_t
 // This isn't `prompt.confirm`, which can't tell Ctrl-C from the end of the input. Ctrl-C mustn't
 // throw work away, but once the terminal has closed there's nobody left to ask.
 fn agrees_to_leave() -> Bool {
-  var question =
-    prompt.Input.new("The latest changes haven't been written. Quit anyway? [y/N] ", [])
-  match terminal.prompt(screen => with ScreenIo = screen { question.read() }) {
+  label = "The latest changes haven't been written. Quit anyway? [y/N] "
+  var question = prompt.Input.new(label, [])
+  reply = terminal.prompt(screen => with ScreenIo = screen {
+    question.read()
+  }) catch terminal.NoTerminal(_) {
+    read_plain_line(label)
+  }
+
+  match reply {
     :text(answer) => answer.trim().lower_ascii() is "y" | "yes"
     :interrupted => false
     :eof => true

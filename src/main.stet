@@ -2,7 +2,6 @@
 import cli
 import file_changes
 import io
-import terminal
 import ./destination { Destination }
 import ./edits { BadLine }
 import ./interactive
@@ -28,7 +27,7 @@ fn open_shell(file: cli.File?) -> Shell {
 }
 
 // Runs the lines of standard input, and goes on after one that's refused. Returns 1 if any was.
-fn run_plain_lines(edit shell: Shell) -> u8 {
+fn run_piped_lines(edit shell: Shell) -> u8 {
   var input = io.stdin(), number = 0, exit_code: u8 = 0
   while not shell.wants_to_quit and input.read_line() is some(line) {
     number += 1
@@ -48,8 +47,8 @@ fn run(edit shell: Shell) -> u8 {
     Terminal.is_terminal(:input) returned false or last interactive.agrees_to_leave returned true
   }
 
-  if not Terminal.is_terminal(:input) { return run_plain_lines(edit shell) }
-  interactive.run(edit shell) catch terminal.NoTerminal(_) { return run_plain_lines(edit shell) }
+  if not Terminal.is_terminal(:input) { return run_piped_lines(edit shell) }
+  interactive.run(edit shell)
   0
 }
 
