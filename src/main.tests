@@ -273,6 +273,19 @@ test "changes are still unwritten after a save fails, until one succeeds" with s
   })
 }
 
+test "output that's lost doesn't end the shell at a terminal" with scenarios {
+  with_tool(() => {
+    shell = start_command("", has_piped_output: true, has_terminal: true)
+    press(shell, lamp.replace("\n", "\r"), all_well)
+    shell.close_output()
+    command = each("write", "show", "check", "help")
+    press(shell, "{command}\r", `error: "standard output": it's closed`)
+    press(shell, "quit\r", "Quit anyway?")
+    shell.type_text("y\r")
+    expect shell.wait_for_exit(1s) == 0
+  })
+}
+
 test "the shell ends when its terminal closes, even with unwritten changes" with scenarios {
   with_tool(() => {
     shell = start_at_terminal()
