@@ -12,8 +12,14 @@ import ./syntax { Mistake }
 const entry_label = "power> "
 
 pub fn run(edit shell: Shell) {
-  // It doesn't end with unwritten changes unless that was agreed to.
-  claim if succeeds and shell.has_unwritten_changes { last agrees_to_leave returned true }
+  // It doesn't end with unwritten changes unless that was agreed to, or the terminal can't be read.
+  claim if shell.has_unwritten_changes {
+    if succeeds {
+      last agrees_to_leave returned true
+    } else {
+      read_entry failed or agrees_to_leave failed
+    }
+  }
 
   io.print_error("Type help for the commands. Tab completes names.")
   shell.report_status()
