@@ -45,3 +45,4 @@
   unwritten changes asks first, and a second Ctrl-D counts as yes.
 - A terminal that the line editor can't draw on (`TERM=dumb`, or both outputs redirected) has no
   completion or history, and runs a paste a line at a time. Quitting still asks, on standard error.
+- If standard output can't be written, piped input stops there. At a terminal the shell stays open.

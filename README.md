@@ -55,7 +55,7 @@ path can't go through off. The written table is the commands that would build it
 
 Commands can be piped in too, as in `echo check | tmp/main laptop.power`. Answers go to standard
 output and remarks to standard error. The exit code is 1 if a piped line was refused or `check`
-found a problem, and 2 if the file can't be read as a table.
+found a problem, and 2 if the file can't be read as a table or a piped line's output is lost.
 
 ## What's proved
 - A table is only written if every sleep state has a path to an active state that avoids off, and

@@ -77,7 +77,13 @@ fn validate(shell: Shell, entry: Str) -> Validation {
 
 fn run_entry(edit shell: Shell, entry: Str) {
   for line in entry.lines() {
-    shell.run(line) catch Mistake(mistake) { io.print_error("error: {mistake.message}") }
+    shell.run(line) catch failure {
+      io.print_error(match failure {
+        Mistake(mistake) => "error: {mistake.message}"
+        io.Error(lost_output) => "error: {lost_output}"
+      })
+    }
+
     if shell.wants_to_quit { return }
   }
 }
