@@ -246,6 +246,23 @@ test "a terminal that can't edit a line still asks before dropping changes" with
   })
 }
 
+// Ctrl-C is only a key while the editor is open. At any other time it's a signal.
+test "Ctrl-C outside the line editor doesn't drop changes" with scenarios {
+  with_tool(() => {
+    write_file("t", lamp)
+    shell = start_command("TERM=dumb t", has_terminal: true)
+    press(shell, "transition off -> on\rpath off\r", "already there")
+    for _ in 0..2 {
+      shell.signal(:int)
+      expect shell.wait_for_exit(10s) is none
+    }
+
+    shell.type_text("write\rquit\r")
+    expect shell.wait_for_exit(1s) == 0
+    expect read_file("t") == header + lamp + "transition off -> on\n"
+  })
+}
+
 test "a removal is an unwritten change" with scenarios {
   with_tool(() => {
     shell = start_at_terminal()
