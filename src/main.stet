@@ -2,6 +2,7 @@
 import cli
 import file_changes
 import io
+import sockets
 import ./destination { Destination }
 import ./edits { BadLine }
 import ./interactive
@@ -48,7 +49,9 @@ fn run(edit shell: Shell) -> u8 {
   }
 
   if not Terminal.is_terminal(:input) { return run_piped_lines(edit shell) }
-  interactive.run(edit shell)
+
+  // Outside the line editor, Ctrl-C is a signal, which would throw unwritten changes away.
+  sockets.ignore_signals([:int], () => interactive.run(edit shell))
   0
 }
 
