@@ -138,6 +138,19 @@ test "someone else's change to the file is only replaced by overwrite" with scen
   })
 }
 
+test "an overwrite that fails doesn't let a later write replace someone else's change"
+    with scenarios {
+  with_tool(() => {
+    shell = start_at_terminal()
+    write_file("t", "# theirs")
+    main_host().edit_disk(disk => { disk.free_bytes = 0 })
+    press(shell, "overwrite\r", "the disk is full")
+    main_host().edit_disk(disk => { disk.free_bytes = 1_000_000 })
+    press(shell, "write\rpath off\r", "already there")
+    expect read_file("t") == "# theirs" and screen(shell).contains("the file has changed")
+  })
+}
+
 test "of two shells on one file, neither loses the other's change" with scenarios {
   with_tool(() => {
     write_file("t", lamp)
