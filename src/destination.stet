@@ -25,6 +25,16 @@ pub fn Destination.write(edit self, power: PowerTable, should_overwrite: Bool) {
     Snapshot.replace_if_unchanged returned _ or io.write_stdout returned _
   }
 
+  // Unless it's told to overwrite, it only replaces what this shell last read or wrote.
+  claim before Snapshot.replace_if_unchanged(replaced, _, _, _) {
+    should_overwrite or old self is :file(_, last_seen) and replaced.bytes == last_seen.bytes
+  }
+
+  claim if fails { identical(self, old self) }
+  claim if succeeds and self is :file(_, now_seen) {
+    any Snapshot.replace_if_unchanged(_, _, saved, _) returned _ { now_seen.bytes == saved }
+  }
+
   :file(path, seen) = edit self else return io.write_stdout(table_text.format(power))
   body = table_text.format(power)
   proof comments_are_ignored(header.bytes, body.bytes, power)
