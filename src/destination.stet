@@ -40,8 +40,8 @@ pub fn Destination.write(edit self, power: PowerTable, should_overwrite: Bool) {
   proof comments_are_ignored(header.bytes, body.bytes, power)
   text = header + body
   {
-    if should_overwrite { seen = file_changes.snapshot(path) }
-    seen.replace_if_unchanged(path, text)
+    expected = if should_overwrite { file_changes.snapshot(path) } else { seen }
+    expected.replace_if_unchanged(path, text)
   } catch e {
     if e.reason is not :changed { fail Mistake { message: "not written: {e}" } }
     fail Mistake {
