@@ -77,15 +77,19 @@ found a problem, and 2 if the file can't be read as a table or a piped line's ou
   table that was checked, and no others. If that text is accepted when it's read back, it gives the
   same signals, states and transitions, with guards that hold on the same words. That it's accepted
   is only tested, and so is the order of its lines.
-- Every change counts as unwritten until a write of the table succeeds. At a terminal, quitting
-  doesn't drop unwritten changes unless that was agreed to. Reading the answer is only tested.
+- Every change counts as unwritten until a write of the table succeeds. At a terminal, the shell
+  doesn't exit with unwritten changes unless that was agreed to or the terminal can't be read. A
+  signal can still end it. Reading the answer, and that Ctrl-C doesn't end it, are only tested.
+- A plain save expects the file to hold what the shell last read or wrote, even after a save has
+  failed. That `write` is a plain save, and is refused if the file differs, is only tested.
 - The terminal's check of a line passes every line that would run, and leaves the same table. Of the
   lines that it passes, only `check`, `write` and `overwrite` can still be refused. Applying that
   check to a whole paste is only tested.
 
 These are about calls that return, so they don't rule out a panic or a hang. What a text means is
 defined by `token_list` in src/syntax.stet, src/guard_grammar.stet and src/table_grammar.stet, and
-the longer proofs about it are in src/proofs/.
+the longer proofs about it are in src/proofs/. Which bit of a word a number stands for is defined by
+`is_high` in src/guard.stet.
 
 ## What's only tested
 - That a valid line is accepted, up to the limit on nesting. Random sessions with generated guards
@@ -97,4 +101,6 @@ the longer proofs about it are in src/proofs/.
 - Opening the file, and that a write goes to it, is all or nothing through a crash, and doesn't
   replace someone else's change.
 - That the program doesn't panic or hang. A table of 20,000 states is read and checked in under a
-  second. Comparing guards is a satisfiability problem, so one that's built to be hard can be slow.
+  second from a file. Piping in its lines takes far longer, as each change is followed by a check.
+  Comparing guards is a satisfiability problem, so one of a few thousand characters can take a
+  minute or more. A state with 4,000 transitions takes half a minute to read.
