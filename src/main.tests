@@ -91,6 +91,48 @@ test "a file is created, read back and written again" with scenarios {
   })
 }
 
+const laptop = """
+  signal lid 0
+  signal btn 1
+
+  state S0 active
+  state S3 sleep
+  state S5 off
+
+  transition S0 -> S3 when !lid & !btn
+  transition S0 -> S5 when btn
+  transition S3 -> S0 when lid
+
+  """
+
+test "a script that mistypes a change doesn't save the half that ran" with scenarios {
+  with_tool(() => {
+    write_file("t", laptop)
+    change = "remove transition S0 -> S3\ntransition S0 -> S3 when !lidd & !btn\n"
+    result = run_command("t", input: change + "step S9\nwrite\noverwrite\n")
+    expect result.exit_code == 1 and result.stdout == "" and read_file("t") == laptop
+    expect result.stderr.ends_with("""
+      error: line 4: not written, as line 2 was refused
+      error: line 5: not written, as line 2 was refused
+      the latest changes weren't written
+
+      """)
+    expect run_command("t", input: "show\n") == CommandResult { stdout: laptop }
+  })
+}
+
+test "a script can write after a refused check or write, but not after a mistyped command"
+    with scenarios {
+  with_tool(() => {
+    finishing = "state A active\ncheck\nwrite\nstate Z off\ntransition A -> Z\nwrite\n"
+    result = run_command("", input: finishing + "singal lid 0\nstep A\nwrite\n")
+    expect result.exit_code == 1
+    expect result.stdout
+      == "state A active\nstate Z off\n\ntransition A -> Z\n0x0 (no signals): A -> Z\n"
+    expect result.stderr.ends_with("error: line 9: not written, as line 7 was refused\n")
+  })
+}
+
 test "an unfinished table never replaces the file" with scenarios {
   with_tool(() => {
     write_file("t", lamp)
@@ -256,6 +298,18 @@ test "a terminal that can't edit a line still asks before dropping changes" with
     press(shell, "n\rpath off\r", "already there")
     shell.type_text("quit\ry\r")
     expect shell.wait_for_exit(1s) == 0 and read_file("t") == lamp
+  })
+}
+
+// The line editor doesn't let a wrong line run at all, so this needs a terminal without it.
+test "at a terminal, a refused line doesn't stop a later write" with scenarios {
+  with_tool(() => {
+    write_file("t", lamp)
+    shell = start_command("TERM=dumb t", has_terminal: true)
+    press(shell, "singal lid 1\r", `error: there's no command "singal"`)
+    shell.type_text("transition off -> on\rwrite\rquit\r")
+    expect shell.wait_for_exit(1s) == 0
+    expect read_file("t") == header + lamp + "transition off -> on\n"
   })
 }
 
