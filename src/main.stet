@@ -8,7 +8,7 @@ import ./edits { BadLine }
 import ./interactive
 import ./power_table { PowerTable }
 import ./shell { Shell }
-import ./syntax { Mistake }
+import ./syntax { Mistake, token_list }
 
 // A shell for building a device's power-state table. Type help in it to see its commands.
 data Options {
@@ -29,6 +29,13 @@ fn open_shell(file: cli.File?) -> Shell {
 
 // Runs the lines of standard input, and goes on after one that's refused. Returns 1 if any was.
 fn run_piped_lines(edit shell: Shell) -> u8 {
+  // A table is only written if every earlier line ran, apart from checks and writes.
+  claim before Destination.write(_, _, _) {
+    every Shell.run(_, line) failed _ {
+      token_list(line.bytes).first() is some("check" | "write" | "overwrite")
+    }
+  }
+
   var input = io.stdin(), number = 0, exit_code: u8 = 0
   while not shell.wants_to_quit and input.read_line() is some(line) {
     number += 1

@@ -133,6 +133,62 @@ test "a script can write after a refused check or write, but not after a mistype
   })
 }
 
+// Lines that a script can have after the lamp's. Its table is finished unless it has a nap.
+table ScriptLine  | text: Str                   | stops_writes_if_refused: Bool {
+  add_nap         | "state nap sleep"           | true
+  remove_nap      | "remove state nap"          | true
+  check           | "check"                     | false
+  write           | "write"                     | false
+  overwrite       | " overwrite # anyway"       | false
+  blank           | ""                          | false
+  comment         | "# singal"                  | false
+  wrong_check     | "\tcheck all"               | false
+  wrong_write     | "write it"                  | false
+  wrong_overwrite | "overwrite!"                | false
+  wrong_guard     | "transition off -> on when" | true
+  wrong_question  | "step write"                | true
+  wrong_quit      | "quit now"                  | true
+  longer_word     | "write_all"                 | true
+  capital         | "Check"                     | true
+}
+
+test "a script writes just until its first refused line that isn't a check or a write" (
+  script: List<ScriptLine>,
+) with scenarios {
+  var has_nap = false, first_refused: Int? = none, tables = "", refusals = List<Text>()
+  for index, line in script {
+    is_accepted = match line {
+      :add_nap => not replace(edit has_nap, true)
+      :remove_nap => replace(edit has_nap, false)
+      :check => not has_nap
+      :write | :overwrite => first_refused is none and not has_nap
+      :blank | :comment => true
+      else => false
+    }
+
+    is_write = line is :write | :overwrite
+    line_number = lamp.lines().size + index + 1
+    place = "error: line {line_number}: "
+    if is_accepted {
+      if is_write { tables.add(lamp) }
+    } else if is_write and first_refused is some(number) {
+      refusals.push("{place}not written, as line {number} was refused")
+    } else {
+      refusals.push(place)
+      if line.stops_writes_if_refused and first_refused is none { first_refused = line_number }
+    }
+  }
+
+  with_tool(() => {
+    result = run_command("", input: lamp + script.map(line => "{line.text}\n").join(""))
+    expect result.stdout.replace(all_well, "") == tables
+    expect result.exit_code == if refusals.is_empty() { 0 } else { 1 }
+    errors = result.stderr.lines().filter(line => line.starts_with("error: "))
+    expect errors.size == refusals.size
+    for at, refusal in refusals { expect errors[at].starts_with(refusal) }
+  })
+}
+
 test "an unfinished table never replaces the file" with scenarios {
   with_tool(() => {
     write_file("t", lamp)
