@@ -14,9 +14,6 @@
    killed, and an unfinished table can't be saved. A draft file beside the table would keep them.
 6. **Should a slow comparison of guards give up?** Here it runs to its end, and Ctrl-C doesn't stop
    it. A time limit would keep the shell usable, but would refuse some valid transitions.
-7. **Should a piped `write` be refused after a refused line?** Here it saves the table without that
-   line, and the exit code is 1. So a script that removes a transition and mistypes its replacement
-   saves the removal alone, if the table is still finished.
 8. **Should `write` keep a file's comments, or ask before dropping them?** Here it does neither.
 9. **Is a CR by itself a line break in a file or a pipe?** Here it's a space, so a comment hides all
    that follows it up to the next LF, and `write` drops that with the comment.
@@ -37,6 +34,7 @@
 10. A change counts as unwritten until a write succeeds.
 11. At a terminal, no command, Ctrl-C or lost output drops unwritten changes without asking.
 12. Only `overwrite` replaces someone else's change to the file.
+13. Once a piped run has refused a change, it writes no table.
 
 ## Other rules
 - A finished table has at least one active state and one off state. It may have several of each, and
@@ -53,7 +51,8 @@
 - A file has only `signal`, `state` and `transition` lines, and may be unfinished. It isn't opened if
   any line would be refused. To keep an unfinished table, copy what `show` prints into the file.
 - The remark after a change names at most six states for each problem, and `check` names them all.
-- Piped lines go on after one is refused.
+- A refused line's first word ends at a space or punctuation, and case matters. So `write!` doesn't
+  stop later piped writes, but `write_all` and `Write` do.
 - A guard is written with `&`, `|` and only the parentheses that it needs, however it was typed.
 - At a terminal, none of a paste runs until all of its changes would be accepted. Quitting with
   unwritten changes asks first, and a second Ctrl-D counts as yes.

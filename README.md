@@ -57,6 +57,11 @@ Commands can be piped in too, as in `echo check | tmp/main laptop.power`. Answer
 output and remarks to standard error. The exit code is 1 if a piped line was refused or `check`
 found a problem, and 2 if the file can't be read as a table or a piped line's output is lost.
 
+Piped lines go on after one is refused, but every later `write` and `overwrite` is refused too, so
+that a half-made edit isn't saved. A refused line whose first word is `check`, `write` or `overwrite`
+doesn't count, so a script can check an unfinished table, finish it and write it. At a terminal, a
+refused line has no effect on a later write.
+
 ## What's proved
 - A table is only written if every sleep state has a path to an active state that avoids off, and
   every state has a path to off. The check finds exactly the states that lack one.
@@ -82,6 +87,8 @@ found a problem, and 2 if the file can't be read as a table or a piped line's ou
   signal can still end it. Reading the answer, and that Ctrl-C doesn't end it, are only tested.
 - A plain save expects the file to hold what the shell last read or wrote, even after a save has
   failed. That `write` is a plain save, and is refused if the file differs, is only tested.
+- Once a piped line has been refused, no table is saved or printed by a write, unless that line's
+  first word was `check`, `write` or `overwrite`. That other writes go ahead is only tested.
 - The terminal's check of a line passes every line that would run, and leaves the same table. Of the
   lines that it passes, only `check`, `write` and `overwrite` can still be refused. Applying that
   check to a whole paste is only tested.

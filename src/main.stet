@@ -30,23 +30,29 @@ fn open_shell(file: cli.File?) -> Shell {
 // Runs the lines of standard input, and goes on after one that's refused. Returns 1 if any was.
 fn run_piped_lines(edit shell: Shell) -> u8 {
   // A table is only written if every earlier line ran, apart from checks and writes.
-  claim before Destination.write(_, _, _) {
-    every Shell.run(_, line) failed _ {
-      token_list(line.bytes).first() is some("check" | "write" | "overwrite")
-    }
-  }
+  claim before Destination.write(_, _, _) { only_checks_and_writes_failed() }
 
   var input = io.stdin(), number = 0, exit_code: u8 = 0
-  while not shell.wants_to_quit and input.read_line() is some(line) {
+  while not shell.wants_to_quit and input.read_line() is some(bytes) {
+    invariant shell.first_refused_line is not none or only_checks_and_writes_failed()
+
     number += 1
-    shell.run(line.utf8_lossy()) catch Mistake(mistake) {
+    line = bytes.utf8_lossy()
+    shell.run(line) catch Mistake(mistake) {
       io.print_error("error: line {number}: {mistake.message}")
+      shell.note_refusal(line, number)
       exit_code = 1
     }
   }
 
   if shell.has_unwritten_changes { io.print_error("the latest changes weren't written") }
   exit_code
+}
+
+spec fn only_checks_and_writes_failed() -> Bool {
+  every Shell.run(_, line) failed _ {
+    token_list(line.bytes).first() is some("check" | "write" | "overwrite")
+  }
 }
 
 fn run(edit shell: Shell) -> u8 {

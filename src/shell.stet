@@ -18,6 +18,7 @@ pub type Shell {
   destination: Destination,
   pub readonly has_unwritten_changes: Bool = false,
   pub readonly wants_to_quit: Bool = false,
+  pub readonly first_refused_line: Int? = none,  // only set for piped input, by note_refusal
 }
   // Every change counts as unwritten, and only a write that succeeded clears that.
   claim every method { @has_unwritten_changes or identical(@power, old @power) }
@@ -90,6 +91,13 @@ fn needs_finished_table(line: Str) -> Bool {
   (commands.parse(tokens) catch _ { none }) is some(:check | :write(_))
 }
 
+// Stops every later write, since the rest of a script may rely on its refused line. Checks and
+// writes don't count, so that a script can try them before its table is finished.
+pub fn Shell.note_refusal(edit self, line: Str, number: Int) {
+  if tokens_of(line).first() is some("check" | "write" | "overwrite") { return }
+  if @first_refused_line is none { @first_refused_line = number }
+}
+
 pub fn Shell.take_quit_request(edit self) -> Bool { replace(edit @wants_to_quit, false) }
 
 fn Shell.note_change(edit self) {
@@ -102,6 +110,10 @@ pub fn Shell.report_status(self) {
 }
 
 fn Shell.write(edit self, should_overwrite: Bool) {
+  if @first_refused_line is some(number) {
+    fail Mistake { message: "not written, as line {number} was refused" }
+  }
+
   _ = require_finished(@power) catch mistake {
     fail Mistake { message: "not written, as the table is {mistake.message}" }
   }
