@@ -249,6 +249,73 @@ test "an overwrite that fails doesn't let a later write replace someone else's c
   })
 }
 
+const comments_refusal = "not written, as the file has comments; overwrite drops them\n"
+
+test "only overwrite drops the file's comments, and then write works again" with scenarios {
+  with_tool(() => {
+    annotated = header + laptop.replace("btn 1", "btn 1 # errata 12: bounces in S3")
+    write_file("t", annotated)
+    expect run_command("t", input: "signal ac 2\nwrite\n") == CommandResult {
+      exit_code: 1,
+      stderr: "{all_well}error: line 2: {comments_refusal}the latest changes weren't written\n",
+    }
+
+    expect read_file("t") == annotated
+
+    expect run_command("t", input: "show\nsignal ac 2\nwrite\noverwrite\nsignal usb 3\nwrite\n")
+      == CommandResult {
+        exit_code: 1,
+        stdout: laptop,
+        stderr: "{all_well}error: line 3: {comments_refusal}written\n{all_well}written\n",
+      }
+
+    extended = laptop.replace("btn 1\n", "btn 1\nsignal ac 2\nsignal usb 3\nsignal rtc 4\n")
+    expect run_command("t", input: "# a piped comment\nsignal rtc 4 # and another\nwrite\nshow\n")
+      == CommandResult { stdout: extended, stderr: "{all_well}written\n" }
+    expect read_file("t") == header + extended
+  })
+}
+
+test "the header isn't a comment, even after another editor has saved it" with scenarios {
+  with_tool(() => {
+    write_file("t", "\u{feff}" + (header + laptop).replace("\n", "\r\n"))
+    expect run_command("t", input: "signal ac 2\nwrite\n")
+      == CommandResult { stderr: "{all_well}written\n" }
+  })
+}
+
+test "a table that lone CRs hide behind the header isn't dropped" with scenarios {
+  with_tool(() => {
+    hidden = (header + laptop).replace("\n", "\r")
+    write_file("t", hidden)
+    result = run_command("t", input: "state A active\nwrite\nstate Z off\ntransition A -> Z\nwrite")
+    expect result.exit_code == 1 and result.stdout == "" and read_file("t") == hidden
+    expect result.stderr.contains("error: line 5: {comments_refusal}")
+  })
+}
+
+test "a write with several reasons to be refused gives the first" with scenarios {
+  reasons = ["line 2 was refused", "the table is unfinished", "the file has changed", "comments"]
+  is_mistyped = each(true, false)
+  is_unfinished = each(true, false)
+  is_changed = each(true, false)
+  with_tool(() => {
+    write_file("t", lamp + "# mine")
+    shell = start_command("t")
+    shell.type_text("check\n")
+    expect becomes_true(1s, () => shell.stdout() == all_well)
+    if is_mistyped { shell.type_text("singal lid 1\n") }
+    if is_unfinished { shell.type_text("state nap sleep\n") }
+    if is_changed { write_file("t", each(lamp, lamp + "# theirs")) }
+    before = read_file("t")
+    shell.type_text("write\nquit\n")
+    expect shell.wait_for_exit(1s) == 1 and read_file("t") == before
+
+    first = [is_mistyped, is_unfinished, is_changed].find(true) else 3
+    expect reasons.filter(reason => shell.stderr().contains(reason)) == [reasons[first]]
+  })
+}
+
 test "of two shells on one file, neither loses the other's change" with scenarios {
   with_tool(() => {
     write_file("t", lamp)
@@ -410,6 +477,20 @@ test "changes are still unwritten after a save fails, until one succeeds" with s
     shell.type_text("n\roverwrite\rquit\r")
     expect shell.wait_for_exit(1s) == 0
     expect read_file("t") == header + lamp.replace("0\n", "0\nsignal lid 1\n")
+  })
+}
+
+test "at a terminal, comments stop a write, and the changes stay unwritten" with scenarios {
+  with_tool(() => {
+    write_file("t", "# mine\n" + lamp)
+    shell = start_command(each("t", "TERM=dumb t"), has_terminal: true)
+    press(shell, "", "power>")
+    press(shell, "transition off -> on\rwrite\r", "error: {comments_refusal}")
+    press(shell, "quit\r", "Quit anyway?")
+    expect read_file("t") == "# mine\n" + lamp
+    shell.type_text("n\roverwrite\rquit\r")
+    expect shell.wait_for_exit(1s) == 0
+    expect read_file("t") == header + lamp + "transition off -> on\n"
   })
 }
 
