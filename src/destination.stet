@@ -10,7 +10,8 @@ import ./table_text
 // `seen` is what the file held when this shell last read or wrote it.
 pub type Destination = standard_output | file(path: Path, seen: Snapshot)
 
-const header = "# Written by power-table, which doesn't keep comments.\n\n"
+const header_line = "# Written by power-table, which doesn't keep comments."
+const header = header_line + "\n\n"
 
 // Fails with a Mistake if the file can't be saved, since the shell should then stay open.
 pub fn Destination.write(edit self, power: PowerTable, should_overwrite: Bool) {
@@ -28,6 +29,11 @@ pub fn Destination.write(edit self, power: PowerTable, should_overwrite: Bool) {
   // Unless it's told to overwrite, it only replaces what this shell last read or wrote.
   claim before Snapshot.replace_if_unchanged(replaced, _, _, _) {
     should_overwrite or old self is :file(_, last_seen) and replaced.bytes == last_seen.bytes
+  }
+
+  // Nor does it replace a person's comments.
+  claim before Snapshot.replace_if_unchanged(replaced, _, _, _) {
+    should_overwrite or not has_comments(replaced)
   }
 
   claim if fails { identical(self, old self) }
@@ -51,4 +57,10 @@ pub fn Destination.write(edit self, power: PowerTable, should_overwrite: Bool) {
 
   seen = Snapshot { bytes: copy text.bytes }
   io.print_error("written")
+}
+
+// A file isn't opened if it has a `#` outside a comment, so any but the header's is a person's.
+fn has_comments(file: Snapshot) -> Bool {
+  bytes = file.bytes else return false
+  (bytes.strip_prefix("\u{feff}") else bytes).lines().any(line => line.has('#') and line != header_line)
 }

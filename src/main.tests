@@ -2,7 +2,7 @@
 import extra/tui
 import server/scenarios {
   CommandResult, HostProcess, becomes_true, check_all_or_nothing, check_concurrent, main_host,
-  read_file, run_command, start_command, write_file,
+  read_file, read_file_bytes, run_command, start_command, write_file,
 }
 
 const lamp = """
@@ -291,6 +291,46 @@ test "a table that lone CRs hide behind the header isn't dropped" with scenarios
     result = run_command("t", input: "state A active\nwrite\nstate Z off\ntransition A -> Z\nwrite")
     expect result.exit_code == 1 and result.stdout == "" and read_file("t") == hidden
     expect result.stderr.contains("error: line 5: {comments_refusal}")
+  })
+}
+
+test "write is refused for any comment but the header, wherever it is in the file" with scenarios {
+  own = header.trim()
+  harmless = ["", " \t\r", "signal lid 1", own]
+  comments = [
+    "#",
+    "\t# é",
+    "signal lid 1 # why",
+    "signal lid 1\r#why",
+    "signal lid 1 {own}",
+    " {own}",
+    "{own} Do not edit.",
+    "{own}\r\r",
+    "{own}\n# mine",
+    "# Written by me",
+  ]
+
+  line = each(harmless[..] + comments)
+  text = each("{line}\n{lamp}", lamp.replace("0\n", "0\n{line}\n"), header + lamp + line)
+  contents = each("", "\u{feff}") + text.replace("\n", each("\n", "\r\n"))
+  with_tool(() => {
+    write_file("t", contents)
+    result = run_command("t", input: "write")
+    if harmless.has(line) {
+      expect result == CommandResult { stderr: "written\n" }
+    } else {
+      expect result == CommandResult { exit_code: 1, stderr: "error: line 1: {comments_refusal}" }
+      expect read_file("t") == contents
+    }
+  })
+}
+
+test "a comment counts even if it isn't UTF-8, or follows two byte order marks" with scenarios {
+  contents = each(concat(["# caf", [u8(0xe9)], "\n", lamp]), concat(["\u{feff}\u{feff}#\n", lamp]))
+  with_tool(() => {
+    write_file("t", contents)
+    expect run_command("t", input: "write").stderr == "error: line 1: {comments_refusal}"
+    expect read_file_bytes("t") == contents
   })
 }
 
