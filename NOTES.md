@@ -14,9 +14,8 @@
    killed, and an unfinished table can't be saved. A draft file beside the table would keep them.
 6. **Should a slow comparison of guards give up?** Here it runs to its end, and Ctrl-C doesn't stop
    it. A time limit would keep the shell usable, but would refuse some valid transitions.
-8. **Should `write` keep a file's comments, or ask before dropping them?** Here it does neither.
 9. **Is a CR by itself a line break in a file or a pipe?** Here it's a space, so a comment hides all
-   that follows it up to the next LF, and `write` drops that with the comment.
+   that follows it up to the next LF, and `overwrite` drops that with the comment.
 10. **Should others be able to read a new file?** Here it has mode 0600, whatever the umask. A file
     that's already there keeps its mode.
 
@@ -35,6 +34,7 @@
 11. At a terminal, no command, Ctrl-C or lost output drops unwritten changes without asking.
 12. Only `overwrite` replaces someone else's change to the file.
 13. Once a piped run has refused a change, it writes no table.
+14. Only `overwrite` removes a person's comment from the file.
 
 ## Other rules
 - A finished table has at least one active state and one off state. It may have several of each, and
@@ -45,7 +45,9 @@
 - A name has ASCII letters, digits and `_`, doesn't start with a digit, and isn't `true` or `false`.
   Case matters. A state and a signal may have the same name.
 - `&&` and `||` mean `&` and `|`. A guard can be nested about 1,000 deep.
-- `#` starts a comment at the start of a line or after a space. A written file doesn't keep comments.
+- `#` starts a comment at the start of a line or after a space.
+- The header doesn't stop a `write`, whichever line it's on, unless it's indented or has anything
+  after it, even a space.
 - Signals are written in order of their bits. States are in the order they were added, and so are
   each state's transitions.
 - A file has only `signal`, `state` and `transition` lines, and may be unfinished. It isn't opened if

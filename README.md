@@ -47,11 +47,16 @@ Ctrl-C drops it. Now finish the table:
 | `step STATE [SIGNAL\|WORD]...` | Says where the state goes when just those bits are high. A word is decimal, `0x…` or `0b…`. |
 | `check` | Lists all that keeps the table from being written. |
 | `write` | Saves the finished table to the file, or prints it if no file was named. |
-| `overwrite` | Writes it even if something else has changed the file since it was read. |
+| `overwrite` | Writes it even if something else has changed the file since it was read, or the file has comments, which it drops. |
 | `help`, `quit` | |
 
 A guard is made of signals, `true`, `false`, `!`, `&`, `|` and parentheses, which bind as in C. A wake
 path can't go through off. The written table is the commands that would build it.
+
+The written table has no comments, so `write` is refused while the file has any but the program's own
+`# Written by…` line. Comments that are typed or piped don't count. If a write has several reasons to
+be refused, it gives the first of these: an earlier refused line in piped input, an unfinished table,
+a file that has changed since it was read, comments.
 
 Commands can be piped in too, as in `echo check | tmp/main laptop.power`. Answers go to standard
 output and remarks to standard error. The exit code is 1 if a piped line was refused or `check`
@@ -87,6 +92,7 @@ refused line has no effect on a later write.
   signal can still end it. Reading the answer, and that Ctrl-C doesn't end it, are only tested.
 - A plain save expects the file to hold what the shell last read or wrote, even after a save has
   failed. That `write` is a plain save, and is refused if the file differs, is only tested.
+- A plain save never replaces contents in which a comment was found. Finding comments is only tested.
 - Once a piped line has been refused, no table is saved or printed by a write, unless that line's
   first word was `check`, `write` or `overwrite`. That other writes go ahead is only tested.
 - The terminal's check of a line passes every line that would run, and leaves the same table. Of the
@@ -101,8 +107,8 @@ the longer proofs about it are in src/proofs/. Which bit of a word a number stan
 ## What's only tested
 - That a valid line is accepted, up to the limit on nesting. Random sessions with generated guards
   are compared with a plain model, as are the tables that they write and read back.
-- The wording of messages, including which states `check` and the remarks name, and the warning
-  about unwritten changes at the end of piped input.
+- The wording of messages, including which states `check` and the remarks name, which reason and
+  line a refused write gives, and the warning about unwritten changes at the end of piped input.
 - That the paths that `path` prints are real and shortest, how `step` reads its word, completion and
   the line editor.
 - Opening the file, and that a write goes to it, is all or nothing through a crash, and doesn't

@@ -65,7 +65,7 @@ pub table Verb | operands: Str             | summary: Str {
   step         | "STATE [SIGNAL|WORD]..."  | "say where a state goes when just those bits are high"
   check        | ""                        | "list all that keeps the table from being written"
   write        | ""                        | "save the finished table to FILE, or print it if there's none"
-  overwrite    | ""                        | "write it, even if something else has changed the file"
+  overwrite    | ""                        | "write it, even if something else has changed the file or it has comments"
   help         | ""                        | "print this list"
   quit         | ""                        | "leave the shell"
 }

@@ -46,9 +46,15 @@ pub fn Destination.write(edit self, power: PowerTable, should_overwrite: Bool) {
   proof comments_are_ignored(header.bytes, body.bytes, power)
   text = header + body
   {
+    if not should_overwrite and has_comments(seen) {
+      // Someone else's change is reported first, since an overwrite would lose that too.
+      if file_changes.snapshot(path).bytes != seen.bytes { fail io.error(path, :changed) }
+      fail Mistake { message: "not written, as the file has comments; overwrite drops them" }
+    }
+
     expected = if should_overwrite { file_changes.snapshot(path) } else { seen }
     expected.replace_if_unchanged(path, text)
-  } catch e {
+  } catch io.Error(e) {
     if e.reason is not :changed { fail Mistake { message: "not written: {e}" } }
     fail Mistake {
       message: "not written, as the file has changed since it was read; overwrite replaces it",
@@ -62,5 +68,6 @@ pub fn Destination.write(edit self, power: PowerTable, should_overwrite: Bool) {
 // A file isn't opened if it has a `#` outside a comment, so any but the header's is a person's.
 fn has_comments(file: Snapshot) -> Bool {
   bytes = file.bytes else return false
-  (bytes.strip_prefix("\u{feff}") else bytes).lines().any(line => line.has('#') and line != header_line)
+  unmarked = bytes.strip_prefix("\u{feff}") else bytes
+  unmarked.lines().any(line => line.has('#') and line != header_line)
 }
