@@ -451,6 +451,36 @@ test "leaving with unwritten changes needs a yes" with scenarios {
   })
 }
 
+// Stops at the question about quitting, with or without the line editor.
+fn quit_with_unwritten_nap() -> HostProcess {
+  write_file("t", lamp)
+  shell = start_command(each("t", "TERM=dumb t"), has_terminal: true)
+  press(shell, "", "power>")
+  press(shell, "state nap sleep\r", "no wake path from nap")
+  press(shell, "quit\r", "Quit anyway?")
+  shell
+}
+
+test "Enter alone, or any other answer but yes, keeps the shell open" with scenarios {
+  with_tool(() => {
+    shell = quit_with_unwritten_nap()
+    answer = each("", " ", "n", "NO", "ye", "yy", "yes please", "not yes", "ok", "1", "quit")
+    shell.type_text("{answer}\r")
+    expect shell.wait_for_exit(1s) is none
+
+    // The line that added nap is still on the screen, so this looks for its place in the table.
+    press(shell, "show\r", "state off off\nstate nap sleep\n")
+  })
+}
+
+test "y or yes, in either case, drops the unwritten changes" with scenarios {
+  with_tool(() => {
+    shell = quit_with_unwritten_nap()
+    shell.type_text(each("y", "Y", "yes", "YES", "Yes", " y ") + "\r")
+    expect shell.wait_for_exit(1s) == 0 and read_file("t") == lamp
+  })
+}
+
 test "a terminal that can't edit a line still asks before dropping changes" with scenarios {
   with_tool(() => {
     write_file("t", lamp)
