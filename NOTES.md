@@ -35,6 +35,7 @@
 12. Only `overwrite` replaces someone else's change to the file.
 13. Once a piped run has refused a change, it writes no table.
 14. Only `overwrite` removes a person's comment from the file.
+15. At a terminal, any typed answer but `y` or `yes`, in either case, keeps the shell open.
 
 ## Other rules
 - A finished table has at least one active state and one off state. It may have several of each, and
@@ -57,7 +58,7 @@
   stop later piped writes, but `write_all` and `Write` do.
 - A guard is written with `&`, `|` and only the parentheses that it needs, however it was typed.
 - At a terminal, none of a paste runs until all of its changes would be accepted. Quitting with
-  unwritten changes asks first, and a second Ctrl-D counts as yes.
+  unwritten changes asks first. Spaces around the answer are ignored, and Ctrl-D there counts as yes.
 - A terminal that the line editor can't draw on (`TERM=dumb`, or both outputs redirected) has no
   completion or history, and runs a paste a line at a time. Quitting still asks, on standard error.
 - If standard output can't be written, piped input stops there. At a terminal the shell stays open.

@@ -88,8 +88,9 @@ refused line has no effect on a later write.
   same signals, states and transitions, with guards that hold on the same words. That it's accepted
   is only tested, and so is the order of its lines.
 - Every change counts as unwritten until a write of the table succeeds. At a terminal, the shell
-  doesn't exit with unwritten changes unless that was agreed to or the terminal can't be read. A
-  signal can still end it. Reading the answer, and that Ctrl-C doesn't end it, are only tested.
+  doesn't exit with unwritten changes unless its question was answered with `y` or `yes`, in either
+  case, or the input ended there (Ctrl-D), or the terminal can't be read. A signal can still end it.
+  Turning keys into an answer, that a yes does quit, and that Ctrl-C doesn't, are only tested.
 - A plain save expects the file to hold what the shell last read or wrote, even after a save has
   failed. That `write` is a plain save, and is refused if the file differs, is only tested.
 - A plain save never replaces contents in which a comment was found. Finding comments is only tested.

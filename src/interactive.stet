@@ -93,17 +93,25 @@ fn may_leave(shell: Shell) -> Bool { not shell.has_unwritten_changes or agrees_t
 // This isn't `prompt.confirm`, which can't tell Ctrl-C from the end of the input. Ctrl-C mustn't
 // throw work away, but once the terminal has closed there's nobody left to ask.
 fn agrees_to_leave() -> Bool {
-  label = "The latest changes haven't been written. Quit anyway? [y/N] "
-  var question = prompt.Input.new(label, [])
-  reply = terminal.prompt(screen => with ScreenIo = screen {
-    question.read()
-  }) catch terminal.NoTerminal(_) {
-    read_plain_line(label)
+  // Only a typed y or yes agrees, or the end of the input.
+  claim if succeeds and result {
+    last read_reply returned :eof
+      or last read_reply returned :text(typed)
+        and (typed.trim().equals_no_case_ascii("y") or typed.trim().equals_no_case_ascii("yes"))
   }
 
-  match reply {
+  match read_reply("The latest changes haven't been written. Quit anyway? [y/N] ") {
     :text(answer) => answer.trim().lower_ascii() is "y" | "yes"
     :interrupted => false
     :eof => true
+  }
+}
+
+fn read_reply(label: Str) -> prompt.LineResult {
+  var question = prompt.Input.new(label, [])
+  terminal.prompt(screen => with ScreenIo = screen {
+    question.read()
+  }) catch terminal.NoTerminal(_) {
+    read_plain_line(label)
   }
 }
