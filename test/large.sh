@@ -22,6 +22,20 @@ test "$(grep -c ' & !b63$' out)" = 20000
 echo show | "$PROGRAM" chain.power > shown
 tail -n +3 chain.power | cmp - shown
 
+# A comment on its last line is found, and only overwrite drops it.
+cp chain.power noted.power
+echo '# the end' >> noted.power
+echo write | "$PROGRAM" noted.power 2> err && exit 1
+grep -qF 'not written, as the file has comments' err
+test "$(tail -n 1 noted.power)" = '# the end'
+printf 'overwrite\nwrite\n' | "$PROGRAM" noted.power 2> err
+cmp noted.power chain.power
+
+# A refused line stops the write of a table that's still finished.
+printf 'remove state s20000\nsingal a 0\noverwrite\n' | "$PROGRAM" noted.power 2> err && exit 1
+grep -qxF 'error: line 3: not written, as line 2 was refused' err
+cmp noted.power chain.power
+
 echo 'remove state s1' | "$PROGRAM" chain.power 2> err
 grep -qxF 'unfinished: no wake path from s2, s3, s4, s5, s6, s7 and 19993 more' err
 
