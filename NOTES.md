@@ -1,26 +1,10 @@
 # Notes
 
 ## Open questions
-1. **Does a wake path count if it goes through off?** Here it doesn't. Every state has to reach off,
-   and nearly every table has a way from off to on, so a check that allowed it would pass a sleep
-   that can only be left by a cold boot. This refuses some tables that the spec's words allow.
-2. **When do the two path rules have to hold?** A state has no transitions when it's added, so they
-   can't hold after every command. Here they're reported after each change, and enforced when the
-   table is written. The other rules are enforced on every change.
-3. **How wide is a signal word?** Here it has 64 bits, and each signal is one of them.
-4. **Can the signals take any value in any state?** Here they can. The table can't say that two
-   signals are never high together, or that one is unpowered in some sleep.
-5. **Should unwritten changes outlive the terminal?** Here they're lost if it closes or the shell is
-   killed, and an unfinished table can't be saved. A draft file beside the table would keep them.
-6. **Should a slow comparison of guards give up?** Here it runs to its end, and Ctrl-C doesn't stop
-   it. A time limit would keep the shell usable, but would refuse some valid transitions.
-9. **Is a CR by itself a line break in a file or a pipe?** Here it's a space, so a comment hides all
-   that follows it up to the next LF, and `overwrite` drops that with the comment.
-10. **Should others be able to read a new file?** Here it has mode 0600, whatever the umask. A file
-    that's already there keeps its mode.
+None.
 
 ## Rules that must always hold
-1. In a written table, every sleep state has a path back to an active state.
+1. In a written table, every sleep state has a path back to an active state that avoids off.
 2. In a written table, every state has a path to off.
 3. No state has two transitions whose guards can both hold at once.
 4. A guard names only declared signals.
@@ -41,12 +25,16 @@
 - A finished table has at least one active state and one off state. It may have several of each, and
   a path to any of them will do.
 - A state needn't be reachable from anywhere, and an off state needn't have a way back on.
+- A signal word has 64 bits, and the signals may take any value in any state. The table can't say
+  that two signals are never high together, or that one is unpowered in some sleep.
 - A state stays as it is when none of its guards holds. A transition may lead back to its own state.
 - Two transitions from one state can't overlap even if they lead to the same state.
 - A name has ASCII letters, digits and `_`, doesn't start with a digit, and isn't `true` or `false`.
   Case matters. A state and a signal may have the same name.
 - `&&` and `||` mean `&` and `|`. A guard can be nested about 1,000 deep.
 - `#` starts a comment at the start of a line or after a space.
+- In a file or a pipe, a CR by itself is a space, so a comment hides all that follows it up to the
+  next LF. In a file, that text stops a `write` as the comment does.
 - The header doesn't stop a `write`, whichever line it's on, unless it's indented or has anything
   after it, even a space.
 - Signals are written in order of their bits. States are in the order they were added, and so are

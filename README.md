@@ -67,6 +67,12 @@ that a half-made edit isn't saved. A refused line whose first word is `check`, `
 doesn't count, so a script can check an unfinished table, finish it and write it. At a terminal, a
 refused line has no effect on a later write.
 
+## Limits
+- There's no draft file. Unwritten changes are lost if the terminal closes or the shell is killed,
+  and an unfinished table can't be written.
+- Comparing guards has no time limit, and at a terminal Ctrl-C doesn't stop it.
+- A new file has mode 0600, whatever the umask. A file that's already there keeps its mode.
+
 ## What's proved
 - A table is only written if every sleep state has a path to an active state that avoids off, and
   every state has a path to off. The check finds exactly the states that lack one.
