@@ -72,6 +72,6 @@ pub proof fn has_one_meaning(tokens: [[u8]], a: Guard, b: Guard, signals: Signal
   // Both values are the one that the calculator gets.
   claim every word: u64 { a.is_true_on(word) == b.is_true_on(word) } by {
     sum_is_calculated(cleared(), tokens, signals, word, a.is_true_on(word))
-    sum_is_calculated(cleared(), tokens, signals, word, b.is_true_on(word))
+    sum_is_calculated(cleared(), tokens, signals, word, b.is_true_on(word))  // and the same for b
   }
 }

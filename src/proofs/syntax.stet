@@ -22,6 +22,7 @@ pub proof fn splits_at(before: [u8], c: u8, after: [u8]) {
     == token_list(before) + (if c == ' ' { [] } else { [[c]] }) + token_list(after)
 
   if before.size == 0 {
+    // The line starts with c, so only `after` is left.
     prove line[1..] == after
   } else {
     spec size = token_size(before)
@@ -61,5 +62,6 @@ pub proof fn three_words(first: [u8], second: [u8], third: [u8]) {
   spec line = first + " " + second + " " + third
   claim is_plain(line) and token_list(line) == [first, second, third]
 
+  // Each word is one token, and the spaces keep them apart.
   splits_around(first, second, third)
 }
