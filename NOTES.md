@@ -9,24 +9,39 @@ None.
 3. No state has two transitions whose guards can both hold at once.
 4. A guard names only declared signals.
 5. A guard's answer on a signal word depends only on the bits that it names.
-6. Every transition can be taken: both of its states exist, and its guard holds on some word.
-7. The text that's written is the table that was checked, and reads back as that table.
+6. Both of a transition's states exist, and its guard is true on some word. In a written table, it's
+   true on a word that its state allows, so no wake path or path to off needs a signal to do what it
+   can't.
+7. The text that's written is the table that was checked, and reads back as that table, with the
+   same holds.
 8. No two signals share a name or a bit, and no two states share a name.
-9. A command changes only what it names, along with a removed state's transitions. A refused command
-   leaves the table as it was.
+9. A command changes only what it names, along with a removed state's transitions and holds. A
+   refused command leaves the table as it was.
 10. A change counts as unwritten until a write succeeds.
 11. At a terminal, no command, Ctrl-C or lost output drops unwritten changes without asking.
 12. Only `overwrite` replaces someone else's change to the file.
 13. Once a piped run has refused a change, it writes no table.
 14. Only `overwrite` removes a person's comment from the file.
 15. At a terminal, any typed answer but `y` or `yes`, in either case, keeps the shell open.
+16. `step` and `path` never give a blocked transition.
+17. A hold always names a declared state and signal.
 
 ## Other rules
 - A finished table has at least one active state and one off state. It may have several of each, and
   a path to any of them will do.
 - A state needn't be reachable from anywhere, and an off state needn't have a way back on.
-- A signal word has 64 bits, and the signals may take any value in any state. The table can't say
-  that two signals are never high together, or that one is unpowered in some sleep.
+- A signal word has 64 bits, and a signal may take either value in any state that doesn't hold it.
+  The table can't say that two signals are never high together.
+- A state of any kind can hold a signal low or high, and then allows only the words that agree. To
+  change a hold's level, remove it first. `remove hold` takes no level.
+- A transition is blocked if its guard is true on no word that its FROM state allows. No line is
+  refused for that, but no path uses the transition, and the table is unfinished.
+- A transition is forced if its guard is true on every word that its FROM state allows, but not on
+  every word. It's noted by `check`, and by the line that makes it so. A further hold on its state
+  doesn't note it again, and nor does `write` or opening a file.
+- Holds never excuse an overlap.
+- A signal that can't be removed is reported with a transition that names it, or else with the first
+  state that holds it.
 - A state stays as it is when none of its guards holds. A transition may lead back to its own state.
 - Two transitions from one state can't overlap even if they lead to the same state.
 - A name has ASCII letters, digits and `_`, doesn't start with a digit, and isn't `true` or `false`.
@@ -38,10 +53,11 @@ None.
 - The header doesn't stop a `write`, whichever line it's on, unless it's indented or has anything
   after it, even a space.
 - Signals are written in order of their bits. States are in the order they were added, and so are
-  each state's transitions.
-- A file has only `signal`, `state` and `transition` lines, and may be unfinished. It isn't opened if
-  any line would be refused. To keep an unfinished table, copy what `show` prints into the file.
-- The remark after a change names at most six states for each problem, and `check` names them all.
+  each state's transitions. Holds come between the states and the transitions, by state and then bit.
+- A file has only `signal`, `state`, `hold` and `transition` lines, and may be unfinished. It isn't
+  opened if any line would be refused. To keep an unfinished table, copy what `show` prints into it.
+- The remark after a change names at most six states or transitions for each problem. `check` and a
+  refused write name them all.
 - A refused line's first word ends at a space or punctuation, and case matters. So `write!` doesn't
   stop later piped writes, but `write_all` and `Write` do.
 - A guard is written with `&`, `|` and only the parentheses that it needs, however it was typed.
