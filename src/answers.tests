@@ -53,3 +53,4 @@ test "step refuses what isn't a word" {
 
 expect ask("show").ends_with("transition deep -> off\ntransition off -> on\n")
 expect ask("help").contains("step STATE [SIGNAL|WORD]...\n")
+expect ask("help").contains("\nhold STATE SIGNAL low|high\n")

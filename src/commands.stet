@@ -1,8 +1,9 @@
 // What can be typed at the shell. Names aren't looked up here.
 import ./guard { Bit, word_bits }
+import ./holds { Level }
 import ./power_table { Kind }
 import ./syntax { Mistake, is_name, is_valid_name }
-import ./table_grammar { is_declaration, kind_word }
+import ./table_grammar { is_declaration, kind_word, level_word }
 
 // `guard` has the tokens after `when`, if there is one.
 pub data Arrow { from: Str, to: Str, guard: [Str]? }
@@ -11,12 +12,13 @@ pub data Arrow { from: Str, to: Str, guard: [Str]? }
 pub type Declaration =
   | signal(name: Str, bit: Bit)
   | state(name: Str, kind: Kind)
+  | hold(state: Str, signal: Str, level: Level)
   | transition(Arrow)
 
 pub spec fn Declaration.is_well_named(self) -> Bool {
   match self {
     :signal(name, _) | :state(name, _) => is_valid_name(name)
-    :transition(_) => true
+    :hold(_, _, _) | :transition(_) => true
   }
 }
 
@@ -30,6 +32,11 @@ pub spec fn Declaration.is_spelled(self, tokens: [Str]) -> Bool {
       and tokens[0] == "state"
       and tokens[1] == name
       and tokens[2].bytes == kind_word(kind)
+    :hold(state, signal, level) => tokens.size == 4
+      and tokens[0] == "hold"
+      and tokens[1] == state
+      and tokens[2] == signal
+      and tokens[3].bytes == level_word(level)
     :transition(arrow) => tokens.size >= 4
       and tokens[0] == "transition"
       and tokens[1] == arrow.from
@@ -58,6 +65,7 @@ pub type Command =
 pub table Verb | operands: Str             | summary: Str {
   signal       | "NAME BIT"                | "name a bit of the signal word, from 0 to 63"
   state        | "NAME active|sleep|off"   | "add a state"
+  hold         | "STATE SIGNAL low|high"   | "say that the signal always reads that way in that state"
   transition   | "FROM -> TO [when GUARD]" | "add a transition"
   remove       | "signal NAME | state NAME | transition FROM -> TO [when GUARD]" | "remove it, and a state's transitions too"
   show         | ""                        | "print the table as it stands"
@@ -92,6 +100,7 @@ fn parse_operands(verb: Verb, operands: [Str]) -> Command? {
   match (verb, operands) {
     (:signal, [name, bit]) => :declare(:signal(new_name(name), parse_bit(bit)))
     (:state, [name, kind]) => :declare(:state(new_name(name), try Kind.from_name(kind)))
+    (:hold, [state, signal, level]) => :declare(:hold(state, signal, try Level.from_name(level)))
     (:transition, _) => :declare(:transition(try parse_arrow(operands)))
     (:remove, ["signal", name]) => :remove(:signal(name))
     (:remove, ["state", name]) => :remove(:state(name))

@@ -1,6 +1,7 @@
 // Completes the word at the cursor, with what the command can have in that place.
 import extra/term_ui { Completions }
 import ./commands { Verb }
+import ./holds { Level }
 import ./power_table { Kind, PowerTable }
 import ./syntax { tokens_of, word_chars }
 
@@ -20,11 +21,12 @@ fn words_after(power: PowerTable, tokens: [Str]) -> List<Text> {
   match tokens {
     [] => Verb.all.map(verb => "{verb.name}")
     ["state", _] => Kind.all.map(kind => "{kind.name}")
+    ["hold", _, _] => Level.all.map(level => "{level.name}")
     ["transition", ..] => words_in_arrow(power, tokens[1..])
     ["remove"] => ["signal", "state", "transition"]
     ["remove", "transition", ..] => words_in_arrow(power, tokens[2..])
-    ["remove", "state"] | ["path"] | ["step"] => state_names(power)
-    ["remove", "signal"] | ["step", _, ..] => signal_names(power)
+    ["hold"] | ["remove", "state"] | ["path"] | ["step"] => state_names(power)
+    ["hold", _] | ["remove", "signal"] | ["step", _, ..] => signal_names(power)
     else => []
   }
 }

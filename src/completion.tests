@@ -12,6 +12,10 @@ test "commands and their keywords are completed" {
   expect offered("s") == "signal,state,show,step"
   expect offered("tr") == "transition "
   expect offered("state nap ") == "active,sleep,off"
+  expect offered("h") == "hold,help"
+  expect offered("hold light lid ") == "low,high"
+  expect offered("hold light lid l") == "low "
+  expect offered("hold light lid low ") == ""
   expect offered("transition on ") == "-> "
   expect offered("transition on -> off w") == "when "
   expect offered("remove s") == "signal,state"
@@ -19,6 +23,7 @@ test "commands and their keywords are completed" {
 
 test "a state is offered where a state goes" {
   place = each(
+    "hold ",
     "transition ",
     "transition on->",
     "remove transition on -> ",
@@ -32,7 +37,15 @@ test "a state is offered where a state goes" {
 
 test "a signal is offered where a signal goes" {
   guard = "transition on -> off when "
-  place = each(guard, guard + "!(", guard + "lid&&", "remove signal ", "step on ", "step on lid ")
+  place = each(
+    guard,
+    guard + "!(",
+    guard + "lid&&",
+    "hold on ",
+    "remove signal ",
+    "step on ",
+    "step on lid ",
+  )
   expect offered(place + "l") == "lid,low_battery"
 }
 

@@ -1,7 +1,7 @@
 // Makes the change that a command asks for, or says why it can't.
 import idmap { Id }
 import ./commands { Arrow, Declaration, Removal }
-import ./guard { Guard }
+import ./guard { Bit, Guard }
 import ./guard_grammar { means }
 import ./guard_text { signal_named }
 import ./power_table { PowerTable, Refusal, State, Transition, names_only }
@@ -33,6 +33,12 @@ pub fn declare(edit power: PowerTable, declaration: Declaration) -> Entry {
         Entry.signal(bit)
       }
       :state(name, kind) => Entry.state(power.add_state(name, kind))
+      :hold(state_name, signal_name, level) => {
+        state = state_named(power, state_name)
+        bit = signal_named(power.signals, signal_name)
+        power.add_hold(state, bit, level)
+        Entry.hold(state, bit)
+      }
       :transition(arrow) => {
         from = state_named(power, arrow.from)
         to = state_named(power, arrow.to)
@@ -87,7 +93,9 @@ pub fn read_table(text: Str) -> PowerTable {
           added = declare(edit power, declaration)
           proof line_is_read(lines[..index], line.bytes, before, power, added)
         }
-        some(_) => fail Mistake { message: "a table has only signal, state and transition lines" }
+        some(_) => fail Mistake {
+          message: "a table has only signal, state, hold and transition lines",
+        }
       }
     } catch mistake {
       fail BadLine { number: index + 1, message: mistake.message }
@@ -155,11 +163,19 @@ fn explain(power: PowerTable, refusal: Refusal) -> Mistake {
     :bit_taken(bit) => "bit {bit} is already {table_text.signal_name(power, bit)}"
     :signal_in_use(bit, user) =>
       "{table_text.signal_name(power, bit)} is used by {table_text.transition(power, user)}"
+    :signal_held(state, bit) =>
+      "{table_text.signal_name(power, bit)} is {held_in(power, state, bit)}"
     :state_exists(name) => "there's already a state named {name}"
+    :already_held(state, bit) =>
+      "{table_text.signal_name(power, bit)} is already {held_in(power, state, bit)}"
     :never_holds => "that guard can never hold"
     :overlaps(rival, word) =>
       "overlaps {table_text.transition(power, rival)}: both hold on {table_text.word(power, word)}"
   }
 
   Mistake { message }
+}
+
+fn held_in(power: PowerTable, state: Id<State>, bit: Bit) -> Text {
+  "held {table_text.level_name(power, state, bit)} in {power.states.name_of(state)}"
 }

@@ -92,3 +92,57 @@ test "a guard that's nested as deeply as it can be is still accepted once it's w
   text = table_text.format(power)
   expect text.ends_with(" when {guard}\n") and table_text.format(read_table(text)) == text
 }
+
+const held = """
+  signal a 1
+  signal b 5
+
+  state on active
+  state nap sleep
+  state off off
+
+  hold on b high
+  hold nap a low
+  hold nap b high
+  hold off a high
+
+  transition nap -> on when b
+
+  """
+
+test "holds are written by state and then by bit, wherever their lines were" {
+  shuffled = """
+    signal b 5
+    state on active
+    state nap sleep
+    hold nap b high
+    transition nap -> on when b
+    signal a 1
+    state off off
+    hold off a high
+    hold nap a low
+    hold on b high
+    """
+  expect table_text.format(read_table(each(held, shuffled))) == held
+  expect read_table("signal a 0\nhold on a low\nstate on active") fails BadLine { number: 2, .. }
+}
+
+test "a line that's refused over a hold says why, and changes nothing" {
+  var power = read_table(held)
+  for (line, reason) in [
+    ("hold deep a low", "there's no state named deep"),
+    ("hold nap c low", "there's no signal named c"),
+    ("hold nap a low", "a is already held low in nap"),
+    ("hold nap a high", "a is already held low in nap"),
+    ("hold nap b low", "b is already held high in nap"),
+    ("hold on a", "usage: hold STATE SIGNAL low|high"),
+    ("hold on a Low", "usage: hold STATE SIGNAL low|high"),
+    ("remove signal a", "a is held low in nap"),
+    ("remove signal b", "b is used by nap -> on when b"),
+    ("transition nap -> off when a", "overlaps nap -> on when b: both hold on 0x22 (a, b)"),
+    ("transition on -> off when b & !b", "that guard can never hold"),
+  ] {
+    expect run(edit power, line) == reason
+    expect table_text.format(power) == held
+  }
+}

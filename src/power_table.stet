@@ -2,29 +2,34 @@
 // refused. The rules about paths are in routes.stet, since a table only meets those once it's done.
 import idmap { Groups, Id, IdMap, NamedIdMap }
 import ./guard { Bit, Guard, is_high }
+import ./holds { Holds, Level }
 import ./solver { can_hold, find_word }
 import ./syntax { is_valid_name }
 
 pub type Kind = active | sleep | off
 
 // `rank` keeps states and transitions in the order they were added, which an IdMap doesn't.
-pub data State { kind: Kind, rank: Int }
+pub data State { kind: Kind, rank: Int, holds: Holds }
 pub data Transition { guard: Guard, rank: Int }
 
 // The name of the signal on each bit that has one.
 pub type Signals = Map<Bit, Text>
 
+pub type States = NamedIdMap<Text, State>
+
 pub type Refusal =
   | signal_exists(name: Text)
   | bit_taken(Bit)
   | signal_in_use(bit: Bit, user: Id<Transition>)
+  | signal_held(state: Id<State>, bit: Bit)
   | state_exists(name: Text)
+  | already_held(state: Id<State>, bit: Bit)
   | never_holds
   | overlaps(rival: Id<Transition>, word: u64)
 
 pub type PowerTable {
   pub readonly signals: Signals = Map(),
-  pub readonly states: NamedIdMap<Text, State> = NamedIdMap.new(),
+  pub readonly states: States = NamedIdMap.new(),
   pub readonly transitions: IdMap<Transition> = IdMap.new(),
   pub readonly sources: Groups<State, Transition> = Groups.new(),
   pub readonly targets: Groups<State, Transition> = Groups.new(),
@@ -35,6 +40,13 @@ pub type PowerTable {
   claim every state: Id<State> {
     if @states.has(state) {
       is_valid_name(@states.name_of(state)) and @states.find(@states.name_of(state)) == state
+    }
+  }
+
+  // Every hold names a declared signal.
+  claim every state: Id<State> {
+    every bit: Bit {
+      if held_level(@states, state, bit) is not none { @signals.has(bit) }
     }
   }
 
@@ -87,8 +99,33 @@ pub spec fn can_both_hold(a: Guard, b: Guard) -> Bool {
 pub spec fn PowerTable.agrees_on_state(self, other: PowerTable, state: Id<State>) -> Bool {
   @states.has(state) == other.states.has(state)
     and if @states.has(state) {
-      @states.at(state) == other.states.at(state)
+      @states.at(state).kind == other.states.at(state).kind
+        and @states.at(state).rank == other.states.at(state).rank
         and @states.name_of(state) == other.states.name_of(state)
+    }
+}
+
+// True if the state holds the same signals at the same levels in both tables.
+pub spec fn PowerTable.agrees_on_holds(self, other: PowerTable, state: Id<State>) -> Bool {
+  every bit: Bit {
+    held_level(@states, state, bit) == held_level(other.states, state, bit)
+  }
+}
+
+// True if the tables differ at most in whether, or how, this state holds this signal.
+pub spec fn PowerTable.agrees_but_for_hold(
+  self,
+  other: PowerTable,
+  state: Id<State>,
+  bit: Bit,
+) -> Bool {
+  identical(@signals, other.signals)
+    and (every id: Id<Transition> { @agrees_on_transition(other, id) })
+    and every owner: Id<State> {
+      @agrees_on_state(other, owner) and every held: Bit {
+        (owner == state and held == bit)
+          or held_level(@states, owner, held) == held_level(other.states, owner, held)
+      }
     }
 }
 
@@ -112,6 +149,11 @@ pub fn find_signal(signals: Signals, name: Str) -> Bit? {
   }
 
   none
+}
+
+// Returns none if the state doesn't hold that bit, or there's no such state.
+pub fn held_level(states: States, state: Id<State>, bit: Bit) -> Level? {
+  (try states.get(state)).holds.level_of(bit)
 }
 
 pub fn PowerTable.source(self, id: Id<Transition>) -> Id<State> {
@@ -177,11 +219,26 @@ pub fn PowerTable.add_state(edit self, name: Str, kind: Kind) -> Id<State> {
       and every other: Id<State> { other == result or @agrees_on_state(old self, other) }
   }
 
+  claim every state: Id<State> { @agrees_on_holds(old self, state) }
   claim identical(self, PowerTable { ..old self, states: @states, next_rank: @next_rank })
 
-  id = @states.add(name, State { kind, rank: @next_rank }) else fail Refusal.state_exists(name)
+  id = @states.add(name, State { kind, rank: @next_rank, holds: Holds.new() })
+    else fail Refusal.state_exists(name)
   @next_rank += 1
   id
+}
+
+pub fn PowerTable.add_hold(edit self, state: Id<State>, bit: Bit, level: Level) {
+  proved require @states.has(state), @signals.has(bit)
+
+  // It adds just that hold, and is only refused if the state already holds the signal.
+  claim fails == (held_level(old @states, state, bit) is not none)
+  claim if fails { identical(self, old self) } else { held_level(@states, state, bit) == level }
+  claim @agrees_but_for_hold(old self, state, bit)
+
+  holds = @states.at(state).holds
+  if holds.level_of(bit) is not none { fail Refusal.already_held(state, bit) }
+  @states.at(state).holds = holds.with_level(bit, level)
 }
 
 // Returns why a transition with this guard can't leave the state, if it can't.
@@ -252,9 +309,10 @@ pub fn PowerTable.add_transition(
 }
 
 pub fn PowerTable.remove_signal(edit self, bit: Bit) {
-  claim fails == any id: Id<Transition> {
-    (old @transitions).get(id) is some(transition) and transition.guard.mentions(bit)
-  }
+  claim fails
+    == ((any id: Id<Transition> {
+      (old @transitions).get(id) is some(transition) and transition.guard.mentions(bit)
+    }) or any state: Id<State> { held_level(old @states, state, bit) is not none })
 
   claim if fails { identical(self, old self) } else { not @signals.has(bit) }
 
@@ -267,6 +325,11 @@ pub fn PowerTable.remove_signal(edit self, bit: Bit) {
 
   for id in @transitions.ids() {
     if is_high(@transitions.at(id).guard.named_bits(), bit) { fail Refusal.signal_in_use(bit, id) }
+  }
+
+  holders = @states.by_id.ids().filter(state => held_level(@states, state, bit) is not none)
+  if holders.min_by(state => @states.at(state).rank) is some(first) {
+    fail Refusal.signal_held(first, bit)
   }
 
   _ = @signals.swap_remove(bit)
@@ -298,7 +361,10 @@ pub fn PowerTable.remove_state(edit self, state: Id<State>) {
 
   // Nothing else changes.
   claim identical(@signals, old @signals)
-  claim every other: Id<State> { other == state or @agrees_on_state(old self, other) }
+  claim every other: Id<State> {
+    other == state or (@agrees_on_state(old self, other) and @agrees_on_holds(old self, other))
+  }
+
   claim every id: Id<Transition> {
     if @transitions.has(id) { @agrees_on_transition(old self, id) }
   }

@@ -36,7 +36,7 @@ pub fn Shell.new(take power: PowerTable, take destination: Destination) -> Shell
 pub fn Shell.run(edit self, line: Str) {
   claim if fails { identical(@power, old @power) }
 
-  // A signal, state or transition line adds what it says, and nothing else.
+  // A signal, state, hold or transition line adds what it says, and nothing else.
   claim if succeeds and is_declaration(token_list(line.bytes)) {
     any added: Entry {
       adds(old @power, @power, added) and declares(token_list(line.bytes), @power, added)

@@ -5,16 +5,18 @@ part proofs/table_grammar
 import idmap { Id }
 import ./guard { Bit }
 import ./guard_grammar { has_one_meaning, keeps_signals, meaning_is_kept, means }
-import ./power_table { Kind, PowerTable, State, Transition }
+import ./holds { Level }
+import ./power_table { Kind, PowerTable, State, Transition, held_level }
 import ./syntax { is_plain, token_list }
 
 // Something in a table that has a line of its own.
-pub type Entry = signal(Bit) | state(Id<State>) | transition(Id<Transition>)
+pub type Entry = signal(Bit) | state(Id<State>) | hold(Id<State>, Bit) | transition(Id<Transition>)
 
 pub spec fn has_entry(power: PowerTable, entry: Entry) -> Bool {
   match entry {
     :signal(bit) => power.signals.has(bit)
     :state(state) => power.states.has(state)
+    :hold(state, bit) => held_level(power.states, state, bit) is not none
     :transition(id) => power.transitions.has(id)
   }
 }
@@ -38,7 +40,11 @@ pub spec fn has_line_for(lines: [[u8]], power: PowerTable, entry: Entry) -> Bool
 }
 
 pub spec fn is_declaration(tokens: [[u8]]) -> Bool {
-  tokens.size > 0 and (tokens[0] == "signal" or tokens[0] == "state" or tokens[0] == "transition")
+  tokens.size > 0
+    and (tokens[0] == "signal"
+      or tokens[0] == "state"
+      or tokens[0] == "hold"
+      or tokens[0] == "transition")
 }
 
 pub spec fn declares(tokens: [[u8]], power: PowerTable, entry: Entry) -> Bool {
@@ -55,6 +61,13 @@ pub spec fn declares(tokens: [[u8]], power: PowerTable, entry: Entry) -> Bool {
       and tokens[0] == "state"
       and names(tokens[1], power, state)
       and tokens[2] == kind_word(power.states.at(state).kind)
+    :hold(state, bit) => tokens.size == 4
+      and tokens[0] == "hold"
+      and names(tokens[1], power, state)
+      and power.signals.get(bit) is some(name)
+      and tokens[2] == name.bytes
+      and held_level(power.states, state, bit) is some(level)
+      and tokens[3] == level_word(level)
     :transition(id) => tokens[0] == "transition" and is_arrow(tokens[1..], power, id)
   }
 }
@@ -85,6 +98,13 @@ pub spec fn kind_word(kind: Kind) -> [u8] {
   }
 }
 
+pub spec fn level_word(level: Level) -> [u8] {
+  match level {
+    :low => "low"
+    :high => "high"
+  }
+}
+
 // True if the second table is the first with this one entry added.
 pub spec fn adds(before: PowerTable, after: PowerTable, added: Entry) -> Bool {
   not has_entry(before, added)
@@ -95,13 +115,19 @@ pub spec fn adds(before: PowerTable, after: PowerTable, added: Entry) -> Bool {
     and (every state: Id<State> {
       added == :state(state) or after.agrees_on_state(before, state)
     })
+    and (every state: Id<State> {
+      every bit: Bit {
+        added == :hold(state, bit)
+          or held_level(after.states, state, bit) == held_level(before.states, state, bit)
+      }
+    })
     and every id: Id<Transition> {
       added == :transition(id) or after.agrees_on_transition(before, id)
     }
 }
 
 // True if the tables have the same signals on the same bits, the same states of the same kinds,
-// and the same transitions, whose guards hold on the same words.
+// the same holds, and the same transitions, whose guards hold on the same words.
 pub spec fn is_same_table(a: PowerTable, b: PowerTable) -> Bool {
   is_within(a, b) and is_within(b, a)
 }
@@ -120,6 +146,9 @@ spec fn are_alike(a: PowerTable, entry: Entry, b: PowerTable, twin: Entry) -> Bo
     (:signal(x), :signal(y)) => x == y and a.signals.get(x) == b.signals.get(y)
     (:state(x), :state(y)) =>
       a.states.name_of(x) == b.states.name_of(y) and a.states.at(x).kind == b.states.at(y).kind
+    (:hold(x, x_bit), :hold(y, y_bit)) => a.states.name_of(x) == b.states.name_of(y)
+      and x_bit == y_bit
+      and held_level(a.states, x, x_bit) == held_level(b.states, y, y_bit)
     (:transition(x), :transition(y)) => a.states.name_of(a.source(x))
         == b.states.name_of(b.source(y))
       and a.states.name_of(a.target(x)) == b.states.name_of(b.target(y))

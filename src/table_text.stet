@@ -2,14 +2,14 @@
 import idmap { Id }
 import ./guard { Bit, is_high }
 import ./guard_text
-import ./power_table { PowerTable, Transition }
+import ./power_table { PowerTable, State, Transition, held_level }
 import ./syntax { is_plain, splits_around, splits_at, three_words, token_list, word_is_one_token }
 import ./table_grammar {
   Entry, declares, describes, has_entry, has_line_for, is_arrow, is_true_of, is_whole_lines,
-  kind_word,
+  kind_word, level_word,
 }
 
-// A blank line comes before the first state, and before the first transition.
+// A blank line comes before the first state, the first hold and the first transition.
 pub fn format(power: PowerTable) -> Text {
   claim describes(result.bytes.line_list(), power)
 
@@ -37,14 +37,19 @@ fn add_line(edit text: Text, line: Str) {
 fn entries_in_order(power: PowerTable) -> List<Entry> {
   claim every entry: Entry { result.has(entry) == has_entry(power, entry) }
 
+  states = power.states_in_order()
   power.signals.keys().sorted().map(bit => Entry.signal(bit))
-    + power.states_in_order().map(state => Entry.state(state))
+    + states.map(state => Entry.state(state))
+    + states.flat_map(
+      state => power.states.at(state).holds.bits().map(bit => Entry.hold(state, bit))
+    )
     + power.transitions_in_order().map(id => Entry.transition(id))
 }
 
 table keyword(entry: Entry) -> Str {
   :signal(_)     => "signal"
   :state(_)      => "state"
+  :hold(_, _)    => "hold"
   :transition(_) => "transition"
 }
 
@@ -64,6 +69,7 @@ fn line_for(power: PowerTable, entry: Entry) -> Text {
       proof three_words("state", name.bytes, kind_word(kind))
       "state {name} {kind.name}"
     }
+    :hold(state, bit) => hold(power, state, bit)
     :transition(id) => {
       arrow = transition(power, id)
       proof splits_at("transition", ' ', arrow.bytes)
@@ -74,6 +80,24 @@ fn line_for(power: PowerTable, entry: Entry) -> Text {
 
 pub fn signal_name(power: PowerTable, bit: Bit) -> Str {
   power.signals.get(bit) else panic("the bit has a signal")
+}
+
+pub fn level_name(power: PowerTable, state: Id<State>, bit: Bit) -> Str {
+  claim held_level(power.states, state, bit) is some(level) and result.bytes == level_word(level)
+
+  (held_level(power.states, state, bit) else panic("the state holds the bit")).name
+}
+
+// Returns a line such as `hold S4 usb low`.
+pub fn hold(power: PowerTable, state: Id<State>, bit: Bit) -> Text {
+  claim is_plain(result.bytes) and declares(token_list(result.bytes), power, :hold(state, bit))
+
+  state_name = power.states.name_of(state)
+  signal = signal_name(power, bit)
+  level = level_name(power, state, bit)
+  proof three_words(state_name.bytes, signal.bytes, level.bytes)
+  proof splits_at("hold", ' ', state_name.bytes + " " + signal.bytes + " " + level.bytes)
+  "hold {state_name} {signal} {level}"
 }
 
 // Returns a line such as `S3 -> S0 when lid`.

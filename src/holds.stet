@@ -1,0 +1,43 @@
+// The signals that are stuck in one state, and what that does to its words and guards.
+import ./guard { Bit, is_high, with_bit, word_bits }
+
+pub type Level = low | high
+
+// `held` has the bits that are stuck, and `high` has those of them that are stuck high.
+pub type Holds { held: u64 = 0, high: u64 = 0 }
+
+pub fn Holds.new() -> Holds {
+  claim every bit: Bit { result.level_of(bit) is none }
+
+  Holds {}
+}
+
+// Returns none if the bit isn't held.
+pub fn Holds.level_of(self, bit: Bit) -> Level? {
+  if not is_high(@held, bit) { return none }
+  if is_high(@high, bit) { :high } else { :low }
+}
+
+// Returns these holds with one bit held at a level, or let go if that's none.
+pub fn Holds.with_level(self, bit: Bit, level: Level?) -> Holds {
+  claim result.level_of(bit) == level
+  claim every other: Bit { other == bit or result.level_of(other) == @level_of(other) }
+
+  Holds {
+    held: with_bit(@held, bit, level is not none),
+    high: with_bit(@high, bit, level == :high),
+  }
+}
+
+// Returns the bits that are held, from the lowest up.
+pub fn Holds.bits(self) -> List<Bit> {
+  claim every bit: Bit { result.has(bit) == (@level_of(bit) is not none) }
+
+  if @held == 0 { return [] }
+  var bits = List<Bit>()
+  for bit in 0..word_bits {
+    if is_high(@held, bit) { bits.push(bit) }
+  }
+
+  bits
+}

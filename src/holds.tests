@@ -1,0 +1,6 @@
+test "bits are held and let go one at a time, at both ends of the word" {
+  holds = Holds.new().with_level(63, :high).with_level(0, :low)
+  expect holds.bits() == [0, 63]
+  expect holds.level_of(0) == :low and holds.level_of(63) == :high and holds.level_of(1) is none
+  expect holds.with_level(63, none) == Holds.new().with_level(0, :low)
+}
