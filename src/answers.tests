@@ -54,3 +54,4 @@ test "step refuses what isn't a word" {
 expect ask("show").ends_with("transition deep -> off\ntransition off -> on\n")
 expect ask("help").contains("step STATE [SIGNAL|WORD]...\n")
 expect ask("help").contains("\nhold STATE SIGNAL low|high\n")
+expect ask("help").contains(" | hold STATE SIGNAL | ")

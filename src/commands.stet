@@ -49,7 +49,11 @@ pub spec fn Declaration.is_spelled(self, tokens: [Str]) -> Bool {
   }
 }
 
-pub type Removal = signal(name: Str) | state(name: Str) | transition(Arrow)
+pub type Removal =
+  | signal(name: Str)
+  | state(name: Str)
+  | hold(state: Str, signal: Str)
+  | transition(Arrow)
 
 // A command that only looks at the table. Each of `inputs` is a signal's name or a number.
 pub type Question = show | path(state: Str) | step(state: Str, inputs: [Str]) | help
@@ -67,7 +71,7 @@ pub table Verb | operands: Str             | summary: Str {
   state        | "NAME active|sleep|off"   | "add a state"
   hold         | "STATE SIGNAL low|high"   | "say that the signal always reads that way in that state"
   transition   | "FROM -> TO [when GUARD]" | "add a transition"
-  remove       | "signal NAME | state NAME | transition FROM -> TO [when GUARD]" | "remove it, and a state's transitions too"
+  remove       | "signal NAME | state NAME | hold STATE SIGNAL | transition FROM -> TO [when GUARD]" | "remove it, and a state's transitions and holds too"
   show         | ""                        | "print the table as it stands"
   path         | "STATE"                   | "print a state's shortest paths to an active state and to off"
   step         | "STATE [SIGNAL|WORD]..."  | "say where a state goes when just those bits are high"
@@ -104,6 +108,7 @@ fn parse_operands(verb: Verb, operands: [Str]) -> Command? {
     (:transition, _) => :declare(:transition(try parse_arrow(operands)))
     (:remove, ["signal", name]) => :remove(:signal(name))
     (:remove, ["state", name]) => :remove(:state(name))
+    (:remove, ["hold", state, signal]) => :remove(:hold(state, signal))
     (:remove, ["transition", ..]) => :remove(:transition(try parse_arrow(operands[1..])))
     (:show, []) => :ask(:show)
     (:path, [state]) => :ask(:path(state))

@@ -23,10 +23,11 @@ fn words_after(power: PowerTable, tokens: [Str]) -> List<Text> {
     ["state", _] => Kind.all.map(kind => "{kind.name}")
     ["hold", _, _] => Level.all.map(level => "{level.name}")
     ["transition", ..] => words_in_arrow(power, tokens[1..])
-    ["remove"] => ["signal", "state", "transition"]
+    ["remove"] => ["signal", "state", "hold", "transition"]
     ["remove", "transition", ..] => words_in_arrow(power, tokens[2..])
-    ["hold"] | ["remove", "state"] | ["path"] | ["step"] => state_names(power)
-    ["hold", _] | ["remove", "signal"] | ["step", _, ..] => signal_names(power)
+    ["hold"] | ["remove", "state" | "hold"] | ["path"] | ["step"] => state_names(power)
+    ["hold", _] | ["remove", "signal"] | ["remove", "hold", _] | ["step", _, ..] =>
+      signal_names(power)
     else => []
   }
 }

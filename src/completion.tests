@@ -18,6 +18,8 @@ test "commands and their keywords are completed" {
   expect offered("hold light lid low ") == ""
   expect offered("transition on ") == "-> "
   expect offered("transition on -> off w") == "when "
+  expect offered("remove h") == "hold "
+  expect offered("remove hold light lid ") == ""
   expect offered("remove s") == "signal,state"
 }
 
@@ -28,6 +30,7 @@ test "a state is offered where a state goes" {
     "transition on->",
     "remove transition on -> ",
     "remove state ",
+    "remove hold ",
     "path ",
     "step ",
   )
@@ -43,6 +46,7 @@ test "a signal is offered where a signal goes" {
     guard + "lid&&",
     "hold on ",
     "remove signal ",
+    "remove hold on ",
     "step on ",
     "step on lid ",
   )

@@ -4,7 +4,7 @@ import ./commands { Arrow, Declaration, Removal }
 import ./guard { Bit, Guard }
 import ./guard_grammar { means }
 import ./guard_text { signal_named }
-import ./power_table { PowerTable, Refusal, State, Transition, names_only }
+import ./power_table { PowerTable, Refusal, State, Transition, held_level, names_only }
 import ./syntax { Mistake, tokens_of }
 import ./table_grammar {
   Entry, adds, declares, describes, describes_one_table, has_no_byte_order_mark, is_same_table,
@@ -50,7 +50,7 @@ pub fn declare(edit power: PowerTable, declaration: Declaration) -> Entry {
   }
 }
 
-// Returns the transitions that were removed, as text, so that they can be typed in again.
+// Returns the transitions and holds that were removed, as text, so that they can be typed in again.
 pub fn remove(edit power: PowerTable, removal: Removal) -> List<Text> {
   claim if fails { identical(power, old power) }
 
@@ -64,8 +64,20 @@ pub fn remove(edit power: PowerTable, removal: Removal) -> List<Text> {
       state = state_named(power, name)
       doomed = power.in_order(power.transitions.ids().filter(id => power.touches(id, state)))
       removed = doomed.map(id => table_text.transition(power, id))
+        + power.states.at(state).holds.bits().map(bit => table_text.hold(power, state, bit))
       power.remove_state(state)
       removed
+    }
+    :hold(state_name, signal_name) => {
+      state = state_named(power, state_name)
+      bit = signal_named(power.signals, signal_name)
+      if held_level(power.states, state, bit) is none {
+        fail Mistake { message: "{signal_name} isn't held in {state_name}" }
+      }
+
+      removed = table_text.hold(power, state, bit)
+      power.remove_hold(state, bit)
+      [removed]
     }
     :transition(arrow) => {
       id = transition_named(power, arrow)

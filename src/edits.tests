@@ -137,6 +137,9 @@ test "a line that's refused over a hold says why, and changes nothing" {
     ("hold nap b low", "b is already held high in nap"),
     ("hold on a", "usage: hold STATE SIGNAL low|high"),
     ("hold on a Low", "usage: hold STATE SIGNAL low|high"),
+    ("remove hold deep a", "there's no state named deep"),
+    ("remove hold nap c", "there's no signal named c"),
+    ("remove hold on a", "a isn't held in on"),
     ("remove signal a", "a is held low in nap"),
     ("remove signal b", "b is used by nap -> on when b"),
     ("transition nap -> off when a", "overlaps nap -> on when b: both hold on 0x22 (a, b)"),
@@ -145,4 +148,17 @@ test "a line that's refused over a hold says why, and changes nothing" {
     expect run(edit power, line) == reason
     expect table_text.format(power) == held
   }
+}
+
+test "a hold goes by itself or with its state, and then frees its signal" {
+  var power = read_table(held)
+  expect run(edit power, "remove state nap") == "nap -> on when b; hold nap a low; hold nap b high"
+  expect run(edit power, "remove signal a") == "a is held high in off"
+  expect run(edit power, "remove hold off a") == "hold off a high"
+  expect run(edit power, "remove signal a") == ""
+
+  // The new state may reuse the old one's slot, but gets none of its holds.
+  expect run(edit power, "state nap sleep") == ""
+  expect table_text.format(power)
+    == "signal b 5\n\nstate on active\nstate off off\nstate nap sleep\n\nhold on b high\n"
 }

@@ -376,6 +376,51 @@ test "whatever fails during a write, the file is the old table or the new one" w
   })
 }
 
+test "a removed state's holds are remarked on after its transitions" with scenarios {
+  script = """
+    signal a 5
+    signal b 1
+    state S3 sleep
+    hold S3 a high
+    hold S3 b low
+    transition S3 -> S3
+    remove signal a
+    show
+    remove state S3
+    remove signal b
+    state S3 sleep
+    step S3
+    remove hold S3 a
+    show
+    """
+
+  with_tool(() => {
+    result = run_command("", input: script)
+    expect result.exit_code == 1
+    expect result.stdout == """
+      signal b 1
+      signal a 5
+
+      state S3 sleep
+
+      hold S3 b low
+      hold S3 a high
+
+      transition S3 -> S3
+      0x0 (no signals): stays in S3
+      signal a 5
+
+      state S3 sleep
+
+      """
+    expect result.stderr.contains("error: line 7: a is held high in S3\n")
+    expect result.stderr.contains(
+      "removed S3 -> S3\nremoved hold S3 b low\nremoved hold S3 a high\n"
+    )
+    expect result.stderr.contains("error: line 13: a isn't held in S3\n")
+  })
+}
+
 fn screen(process: HostProcess) -> Text {
   var pane = tui.Pane.new(80, 24, 0)
   _ = pane.push(process.terminal_output().bytes)
@@ -403,6 +448,19 @@ test "Tab completes a whole transition" with scenarios {
     shell.type_text("quit\r")
     expect shell.wait_for_exit(1s) == 0
     expect read_file("t") == header + lamp + "transition off -> on when !button\n"
+  })
+}
+
+test "Tab completes a hold and its removal, and each is an unwritten change" with scenarios {
+  with_tool(() => {
+    shell = start_at_terminal()
+    press(shell, "ho\tof\t\th\t", "power> hold off button high")
+    press(shell, "\rquit\r", "Quit anyway?")
+    press(shell, "n\rwrite\r", "written\n")
+    expect read_file("t") == header + lamp.replace("off\n\n", "off\n\nhold off button high\n\n")
+    press(shell, "rem\th\tof\t\t\r", "removed hold off button high")
+    shell.type_text("quit\r")
+    expect shell.wait_for_exit(1s) is none
   })
 }
 

@@ -335,6 +335,14 @@ pub fn PowerTable.remove_signal(edit self, bit: Bit) {
   _ = @signals.swap_remove(bit)
 }
 
+pub fn PowerTable.remove_hold(edit self, state: Id<State>, bit: Bit) {
+  proved require @states.has(state)
+
+  claim held_level(@states, state, bit) is none and @agrees_but_for_hold(old self, state, bit)
+
+  @states.at(state).holds = @states.at(state).holds.with_level(bit, none)
+}
+
 pub fn PowerTable.remove_transition(edit self, id: Id<Transition>) {
   claim not @transitions.has(id)
 
