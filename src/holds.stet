@@ -41,3 +41,22 @@ pub fn Holds.bits(self) -> List<Bit> {
 
   bits
 }
+
+// True if the word agrees with every hold.
+pub spec fn Holds.allows(self, word: u64) -> Bool {
+  every bit: Bit {
+    if @level_of(bit) is some(level) { is_high(word, bit) == (level == :high) }
+  }
+}
+
+// Returns the word as the state reads it.
+pub fn Holds.applied_to(self, word: u64) -> u64 {
+  claim every bit: Bit {
+    is_high(result, bit) == match @level_of(bit) {
+      some(level) => level == :high
+      none => is_high(word, bit)
+    }
+  }
+
+  (word & ~@held) | (@high & @held)
+}

@@ -4,3 +4,8 @@ test "bits are held and let go one at a time, at both ends of the word" {
   expect holds.level_of(0) == :low and holds.level_of(63) == :high and holds.level_of(1) is none
   expect holds.with_level(63, none) == Holds.new().with_level(0, :low)
 }
+
+test "only the held bits of a word change" {
+  holds = Holds.new().with_level(63, :high).with_level(0, :low)
+  expect holds.applied_to(each(0x6, 0x7, 0x8000_0000_0000_0007)) == 0x8000_0000_0000_0006
+}

@@ -376,6 +376,60 @@ test "whatever fails during a write, the file is the old table or the new one" w
   })
 }
 
+const docked_laptop = """
+  signal lid 0
+  signal btn 1
+  signal usb 2
+  signal wake_n 63
+
+  state S0 active
+  state S3 sleep
+  state S4 sleep
+  state S5 off
+
+  transition S0 -> S3 when !lid & !btn
+  transition S0 -> S5 when btn
+  transition S3 -> S0 when lid | !wake_n
+  transition S3 -> S4 when !lid & wake_n & btn
+  transition S4 -> S0 when usb
+
+  """
+
+test "holds are saved and read back, and step applies them" with scenarios {
+  edits = """
+    hold S4 wake_n high
+    hold S4 usb low
+    hold S3 usb low
+    remove transition S4 -> S0
+    transition S4 -> S0 when usb | btn
+    check
+    write
+    """
+  steps = """
+    usb is held low
+    wake_n is held high
+    0x8000000000000102 (btn, wake_n): S4 -> S0 when usb | btn
+    0x8000000000000000 (wake_n): stays in S4
+
+    """
+  saved = docked_laptop
+    .replace("S5 off\n", "S5 off\n\nhold S3 usb low\nhold S4 usb low\nhold S4 wake_n high\n")
+    .replace("when usb", "when usb | btn")
+
+  with_tool(() => {
+    write_file("t", docked_laptop)
+    result = run_command("t", input: edits)
+    expect result.exit_code == 0 and result.stdout == all_well
+    expect result.stderr.ends_with("written\n") and read_file("t") == header + saved
+    expect run_command("t", input: "show\nstep S4 0x106\nstep S4 wake_n\nhold S4 usb high\n")
+      == CommandResult {
+        exit_code: 1,
+        stdout: saved + steps,
+        stderr: "error: line 4: usb is already held low in S4\n",
+      }
+  })
+}
+
 test "a removed state's holds are remarked on after its transitions" with scenarios {
   script = """
     signal a 5

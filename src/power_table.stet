@@ -395,13 +395,19 @@ pub fn PowerTable.remove_state(edit self, state: Id<State>) {
 
 // Returns the transition that a state takes on a signal word, or none if it stays as it is.
 pub fn PowerTable.step(self, from: Id<State>, word: u64) -> Id<Transition>? {
-  // The device never has a choice: any transition whose guard holds is the one that's returned.
+  require @states.has(from)
+
+  // The device never has a choice: any transition whose guard is true on the word, as the state
+  // reads it, is the one that's returned.
   claim every id: Id<Transition> {
-    (result == id) == (@sources.owner_of(id) == from and @transitions.at(id).guard.is_true_on(word))
+    (result == id)
+      == (@sources.owner_of(id) == from
+        and @transitions.at(id).guard.is_true_on(@states.at(from).holds.applied_to(word)))
   }
 
+  as_read = @states.at(from).holds.applied_to(word)
   for id in @sources.members_of(from) {
-    if @transitions.at(id).guard.holds(word) { return id }
+    if @transitions.at(id).guard.holds(as_read) { return id }
   }
 
   none

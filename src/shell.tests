@@ -97,11 +97,19 @@ fn Row.written(self) -> Text {
   if @guard == :constant(true) { @arrow() } else { "{@arrow()} when {@guard.written()}" }
 }
 
+data Pull { place: Place, signal: Signal, is_high: Bool }
+
+fn Pull.level(self) -> Str {
+  if @is_high { "high" } else { "low" }
+}
+
 type Step =
   | add_signal(Signal, Pin)
   | remove_signal(Signal)
   | add_state(Place, Role)
   | remove_state(Place)
+  | add_pull(Pull)
+  | remove_pull(Place, Signal)
   | add_row(Row)
   | remove_row(Row)
   | remove_arrow(from: Place, to: Place)
@@ -112,6 +120,8 @@ fn Step.line(self) -> Text {
     :remove_signal(signal) => "remove signal {signal.text}"
     :add_state(place, role) => "state {place.text} {role.name}"
     :remove_state(place) => "remove state {place.text}"
+    :add_pull(pull) => "hold {pull.place.text} {pull.signal.text} {pull.level()}"
+    :remove_pull(place, signal) => "remove hold {place.text} {signal.text}"
     :add_row(row) => "transition {row.arrow()} when {row.guard.typed()}"
     :remove_row(row) => "remove transition {row.arrow()} when {row.guard.typed()}"
     :remove_arrow(from, to) => "remove transition {from.text}->{to.text}"
@@ -121,16 +131,26 @@ fn Step.line(self) -> Text {
 data Model {
   signals: Map<Signal, Pin> = Map(),
   places: Map<Place, Role> = Map(),
+  pulls: List<Pull> = [],
   rows: List<Row> = [],
+}
+
+fn Model.pulls_in(self, place: Place) -> List<Pull> {
+  @pulls.filter(pull => pull.place == place).sorted_by(pull => @signals[pull.signal].bit)
 }
 
 fn Model.allows(self, step: Step) -> Bool {
   match step {
     :add_signal(signal, pin) => not @signals.has(signal) and not @signals.values().has(pin)
-    :remove_signal(signal) =>
-      @signals.has(signal) and not @rows.any(row => row.guard.signals().has(signal))
+    :remove_signal(signal) => @signals.has(signal)
+      and not @rows.any(row => row.guard.signals().has(signal))
+      and not @pulls.any(pull => pull.signal == signal)
     :add_state(place, _) => not @places.has(place)
     :remove_state(place) => @places.has(place)
+    :add_pull(pull) => @places.has(pull.place)
+      and @signals.has(pull.signal)
+      and not @pulls_in(pull.place).any(other => other.signal == pull.signal)
+    :remove_pull(place, signal) => @pulls_in(place).any(pull => pull.signal == signal)
     :add_row(row) => @places.has(row.from)
       and @places.has(row.to)
       and row.guard.signals().all(signal => @signals.has(signal))
@@ -149,7 +169,11 @@ fn Model.apply(edit self, step: Step) {
     :remove_state(place) => {
       @places.retain((other, _) => other != place)
       @rows.retain(row => row.from != place and row.to != place)
+      @pulls.retain(pull => pull.place != place)
     }
+    :add_pull(pull) => @pulls.push(pull)
+    :remove_pull(place, signal) =>
+      @pulls.retain(pull => pull.place != place or pull.signal != signal)
     :add_row(row) => @rows.push(row)
     :remove_row(row) => @rows.retain(other => other.written() != row.written())
     :remove_arrow(from, to) => @rows.retain(row => row.from != from or row.to != to)
@@ -192,11 +216,21 @@ fn Model.lines(self) -> List<Text> {
   rows = @places.keys().flat_map(place => @rows.filter(row => row.from == place))
   signals.map(entry => Step.add_signal(entry.key, entry.value).line())
     + @places.map((place, role) => Step.add_state(place, role).line())
+    + @places.keys().flat_map(place => @pulls_in(place)).map(pull => Step.add_pull(pull).line())
     + rows.map(row => "transition {row.written()}")
 }
 
 // Few random steps would be accepted, so the other moves make one that fits the table so far.
-type Move = step(Step) | add_free_row(Row) | remove_row_at(u8)
+type Move =
+  | step(Step)
+  | add_free_row(Row)
+  | remove_row_at(u8)
+  | pull_on_row(row_at: u8, signal_at: u8, is_high: Bool)
+  | remove_pull_at(u8)
+
+fn item_at<T: Copy>(items: [T], at: u8) -> T? {
+  if items.is_empty() { none } else { items[at % items.size] }
+}
 
 fn Model.step_for(self, move: Move) -> Step? {
   match move {
@@ -209,7 +243,19 @@ fn Model.step_for(self, move: Move) -> Step? {
 
       :add_row(Row { ..row, guard })
     }
-    :remove_row_at(at) => if @rows.is_empty() { none } else { :remove_row(@rows[at % @rows.size]) }
+    :remove_row_at(at) => :remove_row(try item_at(@rows, at))
+    :pull_on_row(row_at, signal_at, is_high) => {
+      row = try item_at(@rows, row_at)
+      :add_pull(Pull {
+        place: row.from,
+        signal: try item_at(row.guard.signals(), signal_at),
+        is_high,
+      })
+    }
+    :remove_pull_at(at) => {
+      pull = try item_at(@pulls, at)
+      :remove_pull(pull.place, pull.signal)
+    }
   }
 }
 
@@ -237,17 +283,24 @@ fn reply(edit shell: Shell, line: Str) -> Reply {
   :printed(Stdout.out.utf8_lossy())
 }
 
+fn Model.word_of(self, high: [Signal]) -> u64 {
+  high.map(signal => u64(1) << @signals[signal].bit).sum()
+}
+
 // Expects each state to go where the model says, whichever signals are high.
 fn expect_same_behavior(take power: PowerTable, model: Model) {
   var shell = Shell.new(power, :standard_output)
   for high in levels_of(model.signals.keys()) {
-    word = model.signals
-      .filter_map((signal, pin) => if high.has(signal) { u64(1) << pin.bit } else { none })
-      .sum()
+    word = model.word_of(high)
     for place, _ in model.places {
-      taken = model.rows.first_where(row => row.from == place and row.guard.holds(high))
+      changes = model.pulls_in(place).filter(pull => pull.is_high != high.has(pull.signal))
+      as_read =
+        Signal.all.filter(signal => high.has(signal) != changes.any(pull => pull.signal == signal))
+      remarks = changes.map(pull => "{pull.signal.text} is held {pull.level()}\n").join("")
+      taken = model.rows.first_where(row => row.from == place and row.guard.holds(as_read))
       outcome = taken?.written() else "stays in {place.text}"
       expect reply(edit shell, "step {place.text} {word}") is :printed(text)
+        and text.starts_with("{remarks}0x{model.word_of(as_read).hex(1)} (")
         and text.ends_with("): {outcome}\n")
     }
   }
