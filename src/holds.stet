@@ -1,5 +1,6 @@
 // The signals that are stuck in one state, and what that does to its words and guards.
-import ./guard { Bit, is_high, with_bit, word_bits }
+import ./guard { Bit, Guard, depends_only_on_named_bits, is_high, with_bit, word_bits }
+import ./solver { can_hold, find_word }
 
 pub type Level = low | high
 
@@ -59,4 +60,46 @@ pub fn Holds.applied_to(self, word: u64) -> u64 {
   }
 
   (word & ~@held) | (@high & @held)
+}
+
+pub spec fn Holds.leave_open(self, guard: Guard) -> Bool {
+  any word: u64 { @allows(word) and guard.is_true_on(word) }
+}
+
+// Returns true if the guard is true on no word that's allowed.
+pub fn Holds.block(self, guard: Guard) -> Bool {
+  proved require can_hold(guard)
+  claim result == not @leave_open(guard)
+
+  @bear_on(guard) and find_word(@settle(guard)) is none
+}
+
+// A search can be slow, so there's none for a guard that names no held signal.
+fn Holds.bear_on(self, guard: Guard) -> Bool {
+  claim every word: u64 {
+    result or guard.is_true_on(@applied_to(word)) == guard.is_true_on(word)
+  } by {
+    if not result { depends_only_on_named_bits(guard, @applied_to(word), word) }
+  }
+
+  @held != 0 and (@held & guard.named_bits()) != 0
+}
+
+// Returns the guard with a constant in place of each held signal.
+fn Holds.settle(self, guard: Guard) -> Guard {
+  claim every word: u64 {
+    result.is_true_on(word) == guard.is_true_on(@applied_to(word))
+  }
+
+  match guard {
+    :constant(value) => :constant(value)
+    :signal(bit) => if @level_of(bit) is some(level) {
+      :constant(level == :high)
+    } else {
+      :signal(bit)
+    }
+    :negated(inner) => :negated(@settle(inner))
+    :both(left, right) => :both(@settle(left), @settle(right))
+    :either(left, right) => :either(@settle(left), @settle(right))
+  }
 }

@@ -9,3 +9,12 @@ test "only the held bits of a word change" {
   holds = Holds.new().with_level(63, :high).with_level(0, :low)
   expect holds.applied_to(each(0x6, 0x7, 0x8000_0000_0000_0007)) == 0x8000_0000_0000_0006
 }
+
+test "a guard is blocked once no allowed word makes it true, however it's spelled" {
+  first_low = Holds.new().with_level(0, :low)
+  either = Guard.either(:signal(0), :signal(63))
+  expect first_low.block(:signal(0)) and not first_low.block(:negated(:signal(0)))
+  expect not first_low.block(either) and first_low.with_level(63, :low).block(either)
+  expect first_low.block(:both(either, :negated(:signal(63))))
+  expect not first_low.block(each(Guard.constant(true), :signal(1)))
+}

@@ -33,6 +33,10 @@ pub type PowerTable {
   pub readonly transitions: IdMap<Transition> = IdMap.new(),
   pub readonly sources: Groups<State, Transition> = Groups.new(),
   pub readonly targets: Groups<State, Transition> = Groups.new(),
+
+  // This is kept up to date, since the table is checked after every change and a search can be
+  // slow.
+  pub readonly blocked: Set<Id<Transition>> = Set(),
   next_rank: Int = 0,
 }
   // A name is one word, and stands for one signal or one state. The table's text relies on that.
@@ -76,6 +80,17 @@ pub type PowerTable {
       }
     }
   }
+
+  // `blocked` has just the transitions that are.
+  claim every id: Id<Transition> { @blocked.has(id) == @is_blocked(id) }
+
+// True if the transition's guard is true on no word that its state allows.
+pub spec fn PowerTable.is_blocked(self, id: Id<Transition>) -> Bool {
+  @transitions.get(id) is some(transition)
+    and @sources.owner_of(id) is some(from)
+    and @states.get(from) is some(state)
+    and not state.holds.leave_open(transition.guard)
+}
 
 pub spec fn are_well_named(signals: Signals) -> Bool {
   every bit: Bit {
@@ -236,9 +251,23 @@ pub fn PowerTable.add_hold(edit self, state: Id<State>, bit: Bit, level: Level) 
   claim if fails { identical(self, old self) } else { held_level(@states, state, bit) == level }
   claim @agrees_but_for_hold(old self, state, bit)
 
-  holds = @states.at(state).holds
-  if holds.level_of(bit) is not none { fail Refusal.already_held(state, bit) }
-  @states.at(state).holds = holds.with_level(bit, level)
+  if held_level(@states, state, bit) is not none { fail Refusal.already_held(state, bit) }
+  @set_hold(state, bit, level)
+}
+
+fn PowerTable.set_hold(edit self, state: Id<State>, bit: Bit, level: Level?) {
+  proved require @states.has(state), level is none or @signals.has(bit)
+  claim held_level(@states, state, bit) == level and @agrees_but_for_hold(old self, state, bit)
+
+  holds = @states.at(state).holds.with_level(bit, level)
+  @states.at(state).holds = holds
+  for id in @sources.members_of(state) {
+    if holds.block(@transitions.at(id).guard) {
+      @blocked.add(id)
+    } else {
+      _ = @blocked.swap_remove(id)
+    }
+  }
 }
 
 // Returns why a transition with this guard can't leave the state, if it can't.
@@ -301,7 +330,9 @@ pub fn PowerTable.add_transition(
   }
 
   if @objection(from, guard) is some(refusal) { fail refusal }
+  is_blocked = @states.at(from).holds.block(guard)
   id = @transitions.add(Transition { guard, rank: @next_rank })
+  if is_blocked { @blocked.add(id) }
   @sources.put(from, id)
   @targets.put(to, id)
   @next_rank += 1
@@ -340,7 +371,7 @@ pub fn PowerTable.remove_hold(edit self, state: Id<State>, bit: Bit) {
 
   claim held_level(@states, state, bit) is none and @agrees_but_for_hold(old self, state, bit)
 
-  @states.at(state).holds = @states.at(state).holds.with_level(bit, none)
+  @set_hold(state, bit, none)
 }
 
 pub fn PowerTable.remove_transition(edit self, id: Id<Transition>) {
@@ -352,6 +383,7 @@ pub fn PowerTable.remove_transition(edit self, id: Id<Transition>) {
 
   _ = @sources.remove_member(id)
   _ = @targets.remove_member(id)
+  _ = @blocked.swap_remove(id)
   _ = @transitions.remove(id)
 }
 
@@ -404,6 +436,8 @@ pub fn PowerTable.step(self, from: Id<State>, word: u64) -> Id<Transition>? {
       == (@sources.owner_of(id) == from
         and @transitions.at(id).guard.is_true_on(@states.at(from).holds.applied_to(word)))
   }
+
+  claim if result is some(id) { not @is_blocked(id) }
 
   as_read = @states.at(from).holds.applied_to(word)
   for id in @sources.members_of(from) {

@@ -4,8 +4,9 @@ import ./power_table { Kind, PowerTable, State, Transition }
 
 pub spec data Steps { count: Int }
 
-// True if some transitions lead from the state to one of the goal's kind. They don't go on from an
-// off state, since a device that has to be turned off and on again hasn't woken.
+// True if some transitions lead from the state to one of the goal's kind. None of them is blocked,
+// and they don't go on from an off state, since a device that has to be turned off and on again
+// hasn't woken.
 pub spec fn has_path(power: PowerTable, state: Id<State>, goal: Kind) -> Bool {
   any steps: Steps { has_path_within(power, state, goal, steps.count) }
 }
@@ -19,6 +20,7 @@ pub spec fn has_path_within(power: PowerTable, state: Id<State>, goal: Kind, ste
   if kind == :off or steps <= 0 { return false }
   any id: Id<Transition> {
     power.sources.owner_of(id) == state
+      and not power.is_blocked(id)
       and power.targets.owner_of(id) is some(next)
       and has_path_within(power, next, goal, steps - 1)
   }
@@ -32,6 +34,7 @@ pub type Routes = Map<Id<State>, Route>
 // Returns a route for each state that has one, by a breadth-first search back from the goal.
 pub fn routes_to(power: PowerTable, goal: Kind) -> Routes {
   claim every state: Id<State> { result.has(state) == has_path(power, state, goal) }
+  claim are_open(power, result)
 
   var routes: Routes = Map(), found = List<Id<State>>()
   states = power.states.by_id.ids()
@@ -84,6 +87,7 @@ fn extend_back(
 ) -> List<Id<State>> {
   proved require are_real(power, goal, routes), routes.has(state)
   claim are_real(power, goal, routes) and has_ways_into(power, state, routes)
+  claim if are_open(power, old routes) { are_open(power, routes) }
   claim every other: Id<State> {
     routes.has(other) == ((old routes).has(other) or result.has(other))
   }
@@ -95,7 +99,7 @@ fn extend_back(
     invariant every seen in ways_in[..at] { has_source(power, seen, routes) }
 
     from = power.source(id)
-    if power.states.at(from).kind != :off and not routes.has(from) {
+    if power.states.at(from).kind != :off and not routes.has(from) and not power.blocked.has(id) {
       routes[from] = Route { steps, first: id }
       added.push(from)
     }
@@ -107,6 +111,9 @@ fn extend_back(
 // Returns the transitions of a shortest path from the state to the goal, if there is one.
 pub fn shortest_path(power: PowerTable, start: Id<State>, goal: Kind) -> List<Id<Transition>>? {
   claim (result is not none) == has_path(power, start, goal)
+  claim if result is some(path) {
+    every id in path { not power.is_blocked(id) }
+  }
 
   routes = routes_to(power, goal)
   var path = List<Id<Transition>>(), next = (try routes.get(start)).first
@@ -124,6 +131,12 @@ spec fn are_real(power: PowerTable, goal: Kind, routes: Routes) -> Bool {
   every state, route in routes { has_path_within(power, state, goal, route.steps) }
 }
 
+spec fn are_open(power: PowerTable, routes: Routes) -> Bool {
+  every _, route in routes {
+    if route.first is some(id) { not power.is_blocked(id) }
+  }
+}
+
 spec fn has_goals(power: PowerTable, goal: Kind, routes: Routes) -> Bool {
   every state: Id<State> {
     if power.states.has(state) and power.states.at(state).kind == goal { routes.has(state) }
@@ -132,7 +145,7 @@ spec fn has_goals(power: PowerTable, goal: Kind, routes: Routes) -> Bool {
 
 spec fn has_source(power: PowerTable, id: Id<Transition>, routes: Routes) -> Bool {
   if power.sources.owner_of(id) is some(from) and power.states.at(from).kind != :off {
-    routes.has(from)
+    routes.has(from) or power.is_blocked(id)
   } else {
     true
   }

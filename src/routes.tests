@@ -35,6 +35,16 @@ test "a wake path may go through another sleep, but not through off" {
   expect shortest_path(power, s[3], :active) is none
 }
 
+test "a path goes around a transition for as long as it's blocked" {
+  var (power, s) = table_of([:active, :sleep, :sleep], [(1, 0), (1, 2), (2, 0)])
+  power.add_hold(s[1], 0, :low)
+  expect states_on_path(power, s[1], :active) == some([s[2], s[0]])
+  power.add_hold(s[2], 0, :low)
+  expect shortest_path(power, s[1], :active) is none
+  power.remove_hold(s[1], 0)
+  expect states_on_path(power, s[1], :active) == some([s[0]])
+}
+
 type Number = Int where 0 <= it < 7
 
 // Counts the transitions to the goal by trying every walk, from the shortest up.

@@ -180,10 +180,21 @@ fn Model.apply(edit self, step: Step) {
   }
 }
 
+// The guard's answer on each word that its state allows.
+fn Model.answers(self, row: Row) -> List<Bool> {
+  pulls = @pulls_in(row.from)
+  levels_of(Signal.all)
+    .filter(high => pulls.all(pull => high.has(pull.signal) == pull.is_high))
+    .map(high => row.guard.holds(high))
+}
+
+fn Model.blocks(self, row: Row) -> Bool { not @answers(row).has(true) }
+
 fn Model.leads(self, start: Place, goal: Role) -> Bool {
   var reached: List<Place> = [start]
+  open_rows = @rows.filter(row => not @blocks(row))
   for _ in Place.all {
-    for row in @rows {
+    for row in open_rows {
       if reached.has(row.from) and @places.get(row.from) != :off { reached.push_unique(row.to) }
     }
   }
