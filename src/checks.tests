@@ -28,3 +28,20 @@ test "a sleep that can only be left by turning off has no wake path" {
   expect summary_of(cold_boot) == "unfinished: no wake path from deep"
   expect summary_of(cold_boot + "transition deep -> nap when !lid").starts_with("ok: ")
 }
+
+test "blocked transitions come before any other problem, in written order" {
+  text = """
+    signal lid 0
+    state nap sleep
+    state deep sleep
+    hold deep lid high
+    transition deep -> nap when !lid
+    transition nap -> deep when lid
+    hold nap lid low
+    """
+  others = "no active state; no wake path from nap, deep; no off state"
+  expect summary_of(text, 2)
+    == "unfinished: holds block nap -> deep when lid, deep -> nap when !lid; {others}"
+  expect summary_of(text, 1)
+    .starts_with("unfinished: holds block nap -> deep when lid and 1 more; ")
+}

@@ -430,6 +430,118 @@ test "holds are saved and read back, and step applies them" with scenarios {
   })
 }
 
+test "a sleep whose only wake signal is unpowered isn't written" with scenarios {
+  with_tool(() => {
+    write_file("t", docked_laptop)
+    problems = "holds block S4 -> S0 when usb; no wake path from S4; no path to off from S4"
+    script = "hold S4 usb low\npath S4\nstep S4 usb btn\nstep S0 usb btn\n"
+    expect run_command("t", input: script + each("write", "overwrite")) == CommandResult {
+      exit_code: 1,
+      stdout: """
+        to active: no path that avoids off
+        to off: no path
+        usb is held low
+        0x2 (btn): stays in S4
+        0x6 (btn, usb): S0 -> S5 when btn
+
+        """,
+      stderr: """
+        unfinished: {problems}
+        error: line 5: not written, as the table is unfinished: {problems}
+        the latest changes weren't written
+
+        """,
+    }
+
+    expect read_file("t") == docked_laptop
+  })
+}
+
+test "a file with a blocked transition opens, and is unfinished even with another path"
+    with scenarios {
+  with_tool(() => {
+    text = docked_laptop.replace("S5 off\n", "S5 off\nhold S3 lid low\n")
+    write_file("t", text.replace("when usb", "when btn") + "hold S3 wake_n high\n")
+    expect run_command("t", input: "path S3\ncheck\nremove hold S3 wake_n\npath S3\ncheck\n")
+      == CommandResult {
+        exit_code: 1,
+        stdout: """
+          to active:
+            S3 -> S4 when !lid & wake_n & btn
+            S4 -> S0 when btn
+          to off:
+            S3 -> S4 when !lid & wake_n & btn
+            S4 -> S0 when btn
+            S0 -> S5 when btn
+          to active:
+            S3 -> S0 when lid | !wake_n
+          to off:
+            S3 -> S0 when lid | !wake_n
+            S0 -> S5 when btn
+          {all_well}
+          """,
+        stderr: """
+          error: line 2: unfinished: holds block S3 -> S0 when lid | !wake_n
+          removed hold S3 wake_n high
+          {all_well}the latest changes weren't written
+
+          """,
+      }
+  })
+}
+
+test "a blocked transition is accepted before or after its hold, and excuses no overlap"
+    with scenarios {
+  script = """
+    hold S5 lid low
+    transition S5 -> S0 when lid
+    hold S4 usb low
+    transition S4 -> S0 when btn
+    transition S4 -> S0 when btn & !usb
+    step S4 btn usb
+    step S5 lid
+    check
+    """
+
+  with_tool(() => {
+    write_file("t", docked_laptop)
+    result = run_command("t", input: script)
+    expect result.exit_code == 1
+    expect result.stdout == """
+      usb is held low
+      0x2 (btn): S4 -> S0 when btn & !usb
+      lid is held low
+      0x0 (no signals): stays in S5
+
+      """
+    expect result.stderr.lines().filter(line => line.starts_with("error: ")) == [
+      "error: line 4: overlaps S4 -> S0 when usb: both hold on 0x6 (btn, usb)",
+      "error: line 8: unfinished: holds block S4 -> S0 when usb, S5 -> S0 when lid",
+    ]
+  })
+}
+
+test "a remark names six blocked transitions, but check and a refused write name them all"
+    with scenarios {
+  names = "abcdefg".char_list()
+  arrows = names.map(name => "{name} -> on when button")
+  states = names.map(name => "state {name} off\nhold {name} button low\n").join("")
+  problems = "unfinished: holds block {arrows.join(", ")}"
+  with_tool(() => {
+    write_file("t", lamp + states + arrows.reversed().map(arrow => "transition {arrow}\n").join(""))
+    expect run_command("t", input: "signal lid 1\ncheck\nwrite\nremove state g").stderr == """
+      unfinished: holds block {arrows[..6].join(", ")} and 1 more
+      error: line 2: {problems}
+      error: line 3: not written, as the table is {problems}
+      removed g -> on when button
+      removed hold g button low
+      unfinished: holds block {arrows[..6].join(", ")}
+      the latest changes weren't written
+
+      """
+  })
+}
+
 test "a removed state's holds are remarked on after its transitions" with scenarios {
   script = """
     signal a 5

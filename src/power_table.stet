@@ -189,11 +189,17 @@ pub fn PowerTable.states_in_order(self) -> List<Id<State>> {
   @states.by_id.ids().sorted_by(state => @states.at(state).rank)
 }
 
-// Each state's transitions are together.
 pub fn PowerTable.transitions_in_order(self) -> List<Id<Transition>> {
   claim every id: Id<Transition> { result.has(id) == @transitions.has(id) }
 
-  @transitions.ids().sorted_by(id => (@states.at(@source(id)).rank, @transitions.at(id).rank))
+  @in_written_order(@transitions.ids())
+}
+
+// Each state's transitions are together.
+pub fn PowerTable.in_written_order(self, ids: [Id<Transition>]) -> List<Id<Transition>> {
+  claim every id: Id<Transition> { result.has(id) == ids.has(id) }
+
+  ids.sorted_by(id => (@states.at(@source(id)).rank, @transitions.at(id).rank))
 }
 
 pub fn PowerTable.in_order(self, ids: [Id<Transition>]) -> List<Id<Transition>> {

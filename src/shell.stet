@@ -10,7 +10,7 @@ import ./power_table { PowerTable }
 import ./syntax { Mistake, token_list, tokens_of }
 import ./table_grammar { Entry, adds, declares, is_declaration }
 
-// How many stranded states are named after a change. `check` names them all.
+// How many stranded states or blocked transitions are named after a change. `check` names them all.
 const names_in_a_remark = 6
 
 pub type Shell {

@@ -202,12 +202,18 @@ fn Model.leads(self, start: Place, goal: Role) -> Bool {
   reached.any(place => @places.get(place) == goal)
 }
 
+fn Model.rows_in_order(self) -> List<Row> {
+  @places.keys().flat_map(place => @rows.filter(row => row.from == place))
+}
+
 // What `check` finds wrong.
 fn Model.problems(self) -> List<Text> {
   places = @places.keys()
   asleep = places.filter(place => @places.get(place) == :sleep and not @leads(place, :active))
   stuck = places.filter(place => not @leads(place, :off))
+  blocked = @rows_in_order().filter(row => @blocks(row)).map(row => row.written())
   var problems = List<Text>()
+  if not blocked.is_empty() { problems.push("holds block {blocked.join(", ")}") }
   if not @places.values().has(:active) { problems.push("no active state") }
   if not asleep.is_empty() { problems.push("no wake path from {listed(asleep)}") }
   if not @places.values().has(:off) {
@@ -224,11 +230,10 @@ fn listed(places: [Place]) -> Text { places.map(place => place.text).join(", ") 
 // The table's lines, without the blank ones.
 fn Model.lines(self) -> List<Text> {
   signals = @signals.entry_list().sorted_by(entry => entry.value.bit)
-  rows = @places.keys().flat_map(place => @rows.filter(row => row.from == place))
   signals.map(entry => Step.add_signal(entry.key, entry.value).line())
     + @places.map((place, role) => Step.add_state(place, role).line())
     + @places.keys().flat_map(place => @pulls_in(place)).map(pull => Step.add_pull(pull).line())
-    + rows.map(row => "transition {row.written()}")
+    + @rows_in_order().map(row => "transition {row.written()}")
 }
 
 // Few random steps would be accepted, so the other moves make one that fits the table so far.
