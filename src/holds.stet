@@ -74,6 +74,21 @@ pub fn Holds.block(self, guard: Guard) -> Bool {
   @bear_on(guard) and find_word(@settle(guard)) is none
 }
 
+pub spec fn Holds.leave_no_choice(self, guard: Guard) -> Bool {
+  (every word: u64 {
+    if @allows(word) { guard.is_true_on(word) }
+  }) and any word: u64 { not guard.is_true_on(word) }
+}
+
+// Returns true if the guard is true on every word that's allowed, though not on every word.
+pub fn Holds.force(self, guard: Guard) -> Bool {
+  claim result == @leave_no_choice(guard)
+
+  @bear_on(guard)
+    and find_word(:negated(@settle(guard))) is none
+    and find_word(:negated(guard)) is not none
+}
+
 // A search can be slow, so there's none for a guard that names no held signal.
 fn Holds.bear_on(self, guard: Guard) -> Bool {
   claim every word: u64 {

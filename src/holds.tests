@@ -18,3 +18,12 @@ test "a guard is blocked once no allowed word makes it true, however it's spelle
   expect first_low.block(:both(either, :negated(:signal(63))))
   expect not first_low.block(each(Guard.constant(true), :signal(1)))
 }
+
+test "a guard is forced if the holds make it always true, and it wasn't already" {
+  first_low = Holds.new().with_level(0, :low)
+  neither = Guard.negated(:either(:signal(0), :signal(63)))
+  expect first_low.force(:negated(:signal(0))) and not first_low.force(:signal(0))
+  expect not first_low.force(neither) and first_low.with_level(63, :low).force(neither)
+  expect first_low.force(:either(neither, :signal(63)))
+  expect not first_low.force(each(Guard.constant(true), :either(:signal(0), :negated(:signal(0)))))
+}

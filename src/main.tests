@@ -542,6 +542,45 @@ test "a remark names six blocked transitions, but check and a refused write name
   })
 }
 
+test "a line that forces a transition notes it, and the table can still be written" with scenarios {
+  declarations = "signal wake_n 0\n\nstate S0 active\nstate S3 sleep\nstate S5 off\n\n"
+  holds = "hold S0 wake_n high\nhold S3 wake_n low\n"
+  transitions = "transition S0 -> S5\ntransition S3 -> S0 when !wake_n\n"
+  script = declarations + each(transitions + holds, holds + transitions) + "step S3 wake_n\nwrite\n"
+  with_tool(() => {
+    result = run_command("", input: script)
+    expect result.exit_code == 0
+      and result.stdout
+        == "wake_n is held low\n0x0 (no signals): S3 -> S0 when !wake_n\n"
+          + "{declarations}{holds}\n{transitions}"
+    expect result.stderr.ends_with("note: holds force S3 -> S0 when !wake_n\n{all_well}")
+    expect result.stderr.count("note: ") == 1
+  })
+}
+
+test "check notes every forced transition, but opening a file doesn't" with scenarios {
+  with_tool(() => {
+    write_file("t", docked_laptop + "hold S4 usb high\n")
+    s4_note = "note: holds force S4 -> S0 when usb\n"
+    expect run_command("t", input: "check\nhold S4 ubs low\nwrite\n") == CommandResult {
+      exit_code: 1,
+      stdout: all_well,
+      stderr: """
+        {s4_note}error: line 2: there's no signal named ubs
+        error: line 3: not written, as line 2 was refused
+
+        """,
+    }
+
+    // The second hold on S3 names a signal of a guard that's forced already.
+    s3_note = "note: holds force S3 -> S0 when lid | !wake_n\n"
+    unfinished = "unfinished: holds block S3 -> S4 when !lid & wake_n & btn\n"
+    expect run_command("t", input: "hold S3 lid high\nhold S3 wake_n low\ncheck\n").stderr
+      == "{s3_note}{unfinished}{unfinished}{s3_note}{s4_note}error: line 3: {unfinished}"
+        + "the latest changes weren't written\n"
+  })
+}
+
 test "a removed state's holds are remarked on after its transitions" with scenarios {
   script = """
     signal a 5

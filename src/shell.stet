@@ -1,14 +1,17 @@
 // Runs commands. Answers and tables go to standard output, and remarks to standard error, so that
 // `write` can be redirected to a file.
+import idmap { Id }
 import io
 import ./answers
 import ./checks { examine, is_finished }
 import ./commands
 import ./destination { Destination }
 import ./edits
-import ./power_table { PowerTable }
+import ./forced { all_forced, forced_by }
+import ./power_table { PowerTable, Transition }
 import ./syntax { Mistake, token_list, tokens_of }
 import ./table_grammar { Entry, adds, declares, is_declaration }
+import ./table_text
 
 // How many stranded states or blocked transitions are named after a change. `check` names them all.
 const names_in_a_remark = 6
@@ -55,7 +58,8 @@ pub fn Shell.run(edit self, line: Str) {
   command = commands.parse(tokens) else return
   match command {
     :declare(declaration) => {
-      _ = edits.declare(edit @power, declaration)
+      added = edits.declare(edit @power, declaration)
+      if forced_by(@power, added) is some(id) { note_forced(@power, id) }
       @note_change()
     }
     :remove(removal) => {
@@ -63,7 +67,10 @@ pub fn Shell.run(edit self, line: Str) {
       @note_change()
     }
     :ask(question) => io.write_stdout(answers.answer(@power, question))
-    :check => io.write_stdout("{require_finished(@power)}\n")
+    :check => {
+      for id in all_forced(@power) { note_forced(@power, id) }
+      io.write_stdout("{require_finished(@power)}\n")
+    }
     :write(should_overwrite) => @write(should_overwrite)
     :quit => @wants_to_quit = true
   }
@@ -103,6 +110,10 @@ pub fn Shell.take_quit_request(edit self) -> Bool { replace(edit @wants_to_quit,
 fn Shell.note_change(edit self) {
   @has_unwritten_changes = true
   @report_status()
+}
+
+fn note_forced(power: PowerTable, id: Id<Transition>) {
+  io.print_error("note: holds force {table_text.transition(power, id)}")
 }
 
 pub fn Shell.report_status(self) {

@@ -1,5 +1,6 @@
 // Compares whole sessions with a plain model of the rules, which calls none of the program's code.
 import system { FakeStdout }
+import unix { FakeStderr }
 import ./table_text
 
 // Names that could be taken for each other, or for a word of the language.
@@ -206,6 +207,12 @@ fn Model.rows_in_order(self) -> List<Row> {
   @places.keys().flat_map(place => @rows.filter(row => row.from == place))
 }
 
+fn Model.notes(self) -> List<Text> {
+  @rows_in_order()
+    .filter(row => not @answers(row).has(false) and can_all_hold([:negation(row.guard)]))
+    .map(row => "note: holds force {row.written()}")
+}
+
 // What `check` finds wrong.
 fn Model.problems(self) -> List<Text> {
   places = @places.keys()
@@ -288,15 +295,22 @@ const opening: List<Step> = [
   :add_row(Row { from: :off, to: :on, guard: :negation(:signal(:a)) }),
 ]
 
-with Stdout = FakeStdout {}
+with Stdout = FakeStdout {}, Stderr = FakeStderr {}
 
 // What a line printed, or why it was refused.
 type Reply = printed(Text) | refused(Text)
 
 fn reply(edit shell: Shell, line: Str) -> Reply {
   Stdout.out.clear()
+  Stderr.bytes.clear()
   shell.run(line) catch Mistake(mistake) { return :refused(mistake.message) }
   :printed(Stdout.out.utf8_lossy())
+}
+
+// The notes that the latest line gave.
+fn notes_given() -> List<Text> {
+  remarks = Stderr.bytes.utf8_lossy()
+  remarks.lines().filter(line => line.starts_with("note: ")).map(line => "{line}")
 }
 
 fn Model.word_of(self, high: [Signal]) -> u64 {
@@ -329,7 +343,9 @@ test "a session agrees with a plain model" (moves: List<Move>) {
     is_allowed = model.allows(step)
     expect (rehearsed(shell.power, step.line()) is not none) == is_allowed
     expect (reply(edit shell, step.line()) is :printed(_)) == is_allowed
+    earlier_notes = model.notes()
     if is_allowed { model.apply(step) }
+    expect notes_given() == model.notes().filter(note => not earlier_notes.has(note))
     is_unwritten = is_unwritten or is_allowed
     expect shell.has_unwritten_changes == is_unwritten
 
@@ -339,14 +355,16 @@ test "a session agrees with a plain model" (moves: List<Move>) {
 
     problems = model.problems().join("; ")
     if problems.is_empty() {
-      expect reply(edit shell, "check") is :printed(_)
+      expect reply(edit shell, "check") is :printed(_) and notes_given() == model.notes()
       expect reply(edit shell, "write") == :printed(text)
       is_unwritten = false
     } else {
       expect reply(edit shell, "check") == :refused("unfinished: {problems}")
+      expect notes_given() == model.notes()
       expect reply(edit shell, "write") is :refused(_) and Stdout.out.is_empty()
     }
 
+    expect notes_given().is_empty()
     expect shell.has_unwritten_changes == is_unwritten
   }
 

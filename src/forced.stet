@@ -1,0 +1,40 @@
+// Finds the transitions that holds force. That may be meant, so they're noted and not refused.
+import idmap { Id }
+import ./power_table { PowerTable, Transition }
+import ./table_grammar { Entry, adds, has_entry }
+
+pub spec fn is_forced(power: PowerTable, id: Id<Transition>) -> Bool {
+  power.transitions.get(id) is some(transition)
+    and power.sources.owner_of(id) is some(from)
+    and power.states.get(from) is some(state)
+    and state.holds.leave_no_choice(transition.guard)
+}
+
+// Returns them in written order.
+pub fn all_forced(power: PowerTable) -> List<Id<Transition>> {
+  claim every id: Id<Transition> { result.has(id) == is_forced(power, id) }
+
+  power.in_written_order(power.transitions.ids().filter(id => holds_force(power, id)))
+}
+
+// Returns the transition that wouldn't be forced without this entry. A state has at most one that's
+// forced, since two would overlap.
+pub fn forced_by(power: PowerTable, added: Entry) -> Id<Transition>? {
+  claim if result is some(id) { is_forced(power, id) }
+
+  match added {
+    :signal(_) | :state(_) => none
+    :transition(id) => if holds_force(power, id) { id } else { none }
+    :hold(state, bit) => {
+      id = try power.sources.members_of(state).first_where(id => holds_force(power, id))
+      others = power.states.at(state).holds.with_level(bit, none)
+      if others.force(power.transitions.at(id).guard) { none } else { id }
+    }
+  }
+}
+
+fn holds_force(power: PowerTable, id: Id<Transition>) -> Bool {
+  claim result == is_forced(power, id)
+
+  power.states.at(power.source(id)).holds.force(power.transitions.at(id).guard)
+}
