@@ -38,18 +38,21 @@ fn describe_path(power: PowerTable, state: Id<State>, goal: Kind) -> Text {
 }
 
 fn describe_step(power: PowerTable, state: Id<State>, word: u64) -> Text {
-  holds = power.states.at(state).holds
-  as_read = holds.applied_to(word)
-  changes = holds.bits().filter(bit => is_high(word, bit) != is_high(as_read, bit)).map(bit => {
-    "{table_text.signal_name(power, bit)} is held {table_text.level_name(power, state, bit)}\n"
-  })
-
   outcome = match power.step(state, word) {
     some(id) => table_text.transition(power, id)
     none => "stays in {power.states.name_of(state)}"
   }
 
-  changes.join("") + "{table_text.word(power, as_read)}: {outcome}\n"
+  holds = power.states.at(state).holds
+  as_read = holds.applied_to(word)
+  line = "{table_text.word(power, as_read)}: {outcome}\n"
+  if as_read == word { return line }
+
+  changes = holds.bits().filter(bit => is_high(word, bit) != is_high(as_read, bit)).map(bit => {
+    "{table_text.signal_name(power, bit)} is held {table_text.level_name(power, state, bit)}\n"
+  })
+
+  changes.join("") + line
 }
 
 // Returns the word that has the bits of all these signals and numbers.

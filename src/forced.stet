@@ -14,6 +14,7 @@ pub spec fn is_forced(power: PowerTable, id: Id<Transition>) -> Bool {
 pub fn all_forced(power: PowerTable) -> List<Id<Transition>> {
   claim every id: Id<Transition> { result.has(id) == is_forced(power, id) }
 
+  if power.states.by_id.values.all(state => state.holds.are_none()) { return [] }
   power.in_written_order(power.transitions.ids().filter(id => holds_force(power, id)))
 }
 

@@ -13,6 +13,8 @@ pub fn Holds.new() -> Holds {
   Holds {}
 }
 
+pub fn Holds.are_none(self) -> Bool { @held == 0 }
+
 // Returns none if the bit isn't held.
 pub fn Holds.level_of(self, bit: Bit) -> Level? {
   if not is_high(@held, bit) { return none }
@@ -34,7 +36,7 @@ pub fn Holds.with_level(self, bit: Bit, level: Level?) -> Holds {
 pub fn Holds.bits(self) -> List<Bit> {
   claim every bit: Bit { result.has(bit) == (@level_of(bit) is not none) }
 
-  if @held == 0 { return [] }
+  if @are_none() { return [] }
   var bits = List<Bit>()
   for bit in 0..word_bits {
     if is_high(@held, bit) { bits.push(bit) }
@@ -97,7 +99,7 @@ fn Holds.bear_on(self, guard: Guard) -> Bool {
     if not result { depends_only_on_named_bits(guard, @applied_to(word), word) }
   }
 
-  @held != 0 and (@held & guard.named_bits()) != 0
+  not @are_none() and (@held & guard.named_bits()) != 0
 }
 
 // Returns the guard with a constant in place of each held signal.

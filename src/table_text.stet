@@ -38,12 +38,15 @@ fn entries_in_order(power: PowerTable) -> List<Entry> {
   claim every entry: Entry { result.has(entry) == has_entry(power, entry) }
 
   states = power.states_in_order()
-  power.signals.keys().sorted().map(bit => Entry.signal(bit))
-    + states.map(state => Entry.state(state))
-    + states.flat_map(
-      state => power.states.at(state).holds.bits().map(bit => Entry.hold(state, bit))
-    )
-    + power.transitions_in_order().map(id => Entry.transition(id))
+  var entries = power.signals.keys().sorted().map(bit => Entry.signal(bit))
+  entries.reserve(states.size + power.transitions.size())
+  for state in states { entries.push(:state(state)) }
+  for state in states {
+    for bit in power.states.at(state).holds.bits() { entries.push(:hold(state, bit)) }
+  }
+
+  for id in power.transitions_in_order() { entries.push(:transition(id)) }
+  entries
 }
 
 table keyword(entry: Entry) -> Str {
