@@ -73,6 +73,7 @@ pub fn Holds.block(self, guard: Guard) -> Bool {
   proved require can_hold(guard)
   claim result == not @leave_open(guard)
 
+  proof allowed_words_are_those_read(self, guard)
   @bear_on(guard) and find_word(@settle(guard)) is none
 }
 
@@ -86,6 +87,7 @@ pub spec fn Holds.leave_no_choice(self, guard: Guard) -> Bool {
 pub fn Holds.force(self, guard: Guard) -> Bool {
   claim result == @leave_no_choice(guard)
 
+  proof allowed_words_are_those_read(self, guard)
   @bear_on(guard)
     and find_word(:negated(@settle(guard))) is none
     and find_word(:negated(guard)) is not none
@@ -118,5 +120,19 @@ fn Holds.settle(self, guard: Guard) -> Guard {
     :negated(inner) => :negated(@settle(inner))
     :both(left, right) => :both(@settle(left), @settle(right))
     :either(left, right) => :either(@settle(left), @settle(right))
+  }
+}
+
+// A state only reads words that it allows, and reads each of those as it is.
+proof fn allowed_words_are_those_read(holds: Holds, guard: Guard) {
+  claim every word: u64 { holds.allows(holds.applied_to(word)) }
+  claim every word: u64 {
+    if holds.allows(word) {
+      guard.is_true_on(holds.applied_to(word)) == guard.is_true_on(word)
+    }
+  } by {
+    if holds.allows(word) {
+      depends_only_on_named_bits(guard, holds.applied_to(word), word)
+    }
   }
 }

@@ -267,7 +267,13 @@ fn PowerTable.set_hold(edit self, state: Id<State>, bit: Bit, level: Level?) {
 
   holds = @states.at(state).holds.with_level(bit, level)
   @states.at(state).holds = holds
-  for id in @sources.members_of(state) {
+  ways_out = @sources.members_of(state)
+  for at, id in ways_out {
+    // Only the state's remaining transitions can be out of date.
+    invariant every other: Id<Transition> {
+      ways_out[at..].has(other) or @blocked.has(other) == @is_blocked(other)
+    }
+
     if holds.block(@transitions.at(id).guard) {
       @blocked.add(id)
     } else {

@@ -40,12 +40,21 @@ fn entries_in_order(power: PowerTable) -> List<Entry> {
   states = power.states_in_order()
   var entries = power.signals.keys().sorted().map(bit => Entry.signal(bit))
   entries.reserve(states.size + power.transitions.size())
-  for state in states { entries.push(:state(state)) }
-  for state in states {
-    for bit in power.states.at(state).holds.bits() { entries.push(:hold(state, bit)) }
+  entries.append(states.map(state => Entry.state(state)))
+  for at, state in states {
+    invariant every entry: Entry {
+      entries.has(entry)
+        == (has_entry(power, entry) and match entry {
+          :signal(_) | :state(_) => true
+          :hold(holder, _) => states[..at].has(holder)
+          :transition(_) => false
+        })
+    }
+
+    entries.append(power.states.at(state).holds.bits().map(bit => Entry.hold(state, bit)))
   }
 
-  for id in power.transitions_in_order() { entries.push(:transition(id)) }
+  entries.append(power.transitions_in_order().map(id => Entry.transition(id)))
   entries
 }
 
