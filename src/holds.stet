@@ -130,9 +130,5 @@ proof fn allowed_words_are_those_read(holds: Holds, guard: Guard) {
     if holds.allows(word) {
       guard.is_true_on(holds.applied_to(word)) == guard.is_true_on(word)
     }
-  } by {
-    if holds.allows(word) {
-      depends_only_on_named_bits(guard, holds.applied_to(word), word)
-    }
   }
 }
