@@ -57,3 +57,29 @@ awk 'BEGIN {
   print "transition on -> on when !(" guard ")\nwrite"
 }' | "$PROGRAM" deep.power 2> err
 echo check | "$PROGRAM" deep.power > out
+
+# Holds can block and force guards that deep.
+printf 'hold on a low\nstep on a\ncheck\n' | "$PROGRAM" deep.power > out 2> err && exit 1
+grep -q '^0x0 (no signals): on -> on when !(a & ' out
+grep -q '^note: holds force on -> on when !(a & ' err
+grep -q '^error: line 3: unfinished: holds block on -> off when a & ' err
+
+# Each sleep of the chain holds all but one signal high, which is 1,260,000 holds.
+cp chain.power held.power
+awk 'BEGIN {
+  for (n = 20000; n >= 1; n--) for (bit = 62; bit >= 0; bit--) print "hold s" n, "b" bit, "high"
+}' >> held.power
+printf 'check\nstep s20000\npath s20000\nwrite\n' | "$PROGRAM" held.power > out
+test "$(grep -c ' is held high$' out)" = 63
+test "$(grep -c '^  .* & !b63$' out)" = 20000
+test "$(grep -c '^hold ' held.power)" = 1260000
+echo show | "$PROGRAM" held.power > shown
+tail -n +3 held.power | cmp - shown
+
+# Holding the last signal too forces every sleep's way to off, and blocks its wake path.
+awk 'BEGIN { for (n = 1; n <= 20000; n++) print "hold s" n, "b63 high" }' >> held.power
+printf 'remove state s1\ncheck\n' | "$PROGRAM" held.power 2> err && exit 1
+test "$(grep -c '^removed hold s1 ' err)" = 64
+test "$(grep -c '^note: holds force ' err)" = 19999
+grep -q '^unfinished: holds block s3 -> s2 when b3 & !b63, .* and 19992 more; no wake path' err
+test "$(grep '^error' err | tr -cd '>' | wc -c)" -eq 19998
