@@ -33,19 +33,36 @@ Ctrl-C drops it. Now finish the table:
     power> write
     written
 
+A wake signal may have no power in the very sleep that needs it. Say so with `hold`:
+
+    power> hold S3 lid_open low
+    ok: every sleep state can wake, and every state can reach off
+    power> step S3 lid_open
+    lid_open is held low
+    0x0 (no signals): stays in S3
+    power> hold S3 button low
+    unfinished: holds block S3 -> S0 when lid_open | button; no wake path from S3; no path to off from S3
+
+A state allows only the words that agree with its holds. A transition is *blocked* if its guard is
+true on none of those. No path uses it, and the table is unfinished while it has one. It's *forced*
+if its guard is true on all of those, though not on every word. That may be meant, so it only gets a
+note, from the line that forces it and from `check`.
+
 ## Commands
 | Command | What it does |
 |-|-|
 | `signal NAME BIT` | Names a bit of the signal word, from 0 to 63. |
 | `state NAME active\|sleep\|off` | Adds a state. |
+| `hold STATE SIGNAL low\|high` | Says that the signal always reads that way in that state. |
 | `transition FROM -> TO [when GUARD]` | Adds a transition. With no guard, it's always taken. |
-| `remove signal NAME` | Removes a signal that no guard names. |
-| `remove state NAME` | Removes a state and its transitions, and prints those. |
+| `remove signal NAME` | Removes a signal that no guard or hold names. |
+| `remove state NAME` | Removes a state with its transitions and holds, and prints those. |
+| `remove hold STATE SIGNAL` | Removes a hold. |
 | `remove transition FROM -> TO [when GUARD]` | Removes a transition. The guard picks one of several. |
 | `show` | Prints the table as it stands, finished or not. |
 | `path STATE` | Prints the state's shortest paths to an active state and to off. |
-| `step STATE [SIGNAL\|WORD]...` | Says where the state goes when just those bits are high. A word is decimal, `0x…` or `0b…`. |
-| `check` | Lists all that keeps the table from being written. |
+| `step STATE [SIGNAL\|WORD]...` | Says where the state goes when just those bits are high, once its holds are applied. A word is decimal, `0x…` or `0b…`. |
+| `check` | Notes each forced transition, and lists all that keeps the table from being written. |
 | `write` | Saves the finished table to the file, or prints it if no file was named. |
 | `overwrite` | Writes it even if something else has changed the file since it was read, or the file has comments, which it drops. |
 | `help`, `quit` | |
@@ -70,13 +87,21 @@ refused line has no effect on a later write.
 ## Limits
 - There's no draft file. Unwritten changes are lost if the terminal closes or the shell is killed,
   and an unfinished table can't be written.
-- Comparing guards has no time limit, and at a terminal Ctrl-C doesn't stop it.
+- Comparing guards with each other or with holds has no time limit, and at a terminal Ctrl-C doesn't
+  stop it.
 - A new file has mode 0600, whatever the umask. A file that's already there keeps its mode.
 
 ## What's proved
 - A table is only written if every sleep state has a path to an active state that avoids off, and
-  every state has a path to off. The check finds exactly the states that lack one.
-- In a finished table, every state but off has a transition to another state that can be taken.
+  every state has a path to off, with no transition blocked. The check finds exactly the states that
+  lack a path and the transitions that are blocked.
+- In a finished table, every transition can be taken on a word that its state allows, and every state
+  but off has one that leads to another state.
+- The transitions that are found for `step` and `path` are never blocked. `step` finds the one whose
+  guard is true on its word once the state's holds are applied.
+- `check` finds exactly the forced transitions. One that's found after a change is forced, but that
+  it's found just when that line forced it is only tested.
+- After every change, each hold belongs to an existing state and names a declared signal.
 - After every change, no state has two transitions whose guards both hold on any 64-bit word, so
   there's never a choice of which to take.
 - After every change, each transition joins two existing states, and its guard names only declared
@@ -84,15 +109,15 @@ refused line has no effect on a later write.
   another or can never hold.
 - A guard's answer depends only on the bits that it names.
 - A name is one word, and no two signals or two states share one.
-- A refused command leaves the table as it was. A `signal`, `state` or `transition` line that's
-  accepted adds what it says and changes nothing else.
-- Removing a signal or a transition changes nothing else. Removing a state also removes its own
-  transitions, and changes nothing else. That a `remove` line removes just the one that it names is
-  only tested.
-- The text that's saved or printed by `write` declares every signal, state and transition of the
-  table that was checked, and no others. If that text is accepted when it's read back, it gives the
-  same signals, states and transitions, with guards that hold on the same words. That it's accepted
-  is only tested, and so is the order of its lines.
+- A refused command leaves the table as it was. A `signal`, `state`, `hold` or `transition` line
+  that's accepted adds what it says and changes nothing else.
+- Removing a signal, a hold or a transition changes nothing else. Removing a state also removes its
+  own transitions and holds, and changes nothing else. That a `remove` line removes just the one that
+  it names is only tested.
+- The text that's saved or printed by `write` declares every signal, state, hold and transition of
+  the table that was checked, and no others. If that text is accepted when it's read back, it gives
+  the same signals, states, holds and transitions, with guards that hold on the same words. That it's
+  accepted is only tested, and so is the order of its lines.
 - Every change counts as unwritten until a write of the table succeeds. At a terminal, the shell
   doesn't exit with unwritten changes unless its question was answered with `y` or `yes`, in either
   case, or the input ended there (Ctrl-D), or the terminal can't be read. A signal can still end it.
@@ -113,11 +138,12 @@ the longer proofs about it are in src/proofs/. Which bit of a word a number stan
 
 ## What's only tested
 - That a valid line is accepted, up to the limit on nesting. Random sessions with generated guards
-  are compared with a plain model, as are the tables that they write and read back.
-- The wording of messages, including which states `check` and the remarks name, which reason and
-  line a refused write gives, and the warning about unwritten changes at the end of piped input.
-- That the paths that `path` prints are real and shortest, how `step` reads its word, completion and
-  the line editor.
+  and holds are compared with a plain model, as are the tables that they write and read back.
+- The wording of messages, including which states and transitions `check`, the remarks and the notes
+  name, which reason and line a refused write gives, and the warning about unwritten changes at the
+  end of piped input.
+- That the paths that `path` prints are real and shortest, how `step` reads its word and which holds
+  it reports, completion and the line editor.
 - Opening the file, and that a write goes to it, is all or nothing through a crash, and doesn't
   replace someone else's change.
 - That the program doesn't panic or hang. A table of 20,000 states is read and checked in under a
