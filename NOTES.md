@@ -1,7 +1,10 @@
 # Notes
 
 ## Open questions
-None.
+- What should `prefer` do when its guard is true wherever another transition's is, as `hot` is for
+  `hot & lid`? Narrowing that one would leave a guard that can never hold, against rule 6. For now
+  the line is refused and names that transition, which can be removed first. It could be dropped
+  instead, but a slip in the guard would then lose a transition.
 
 ## Rules that must always hold
 1. In a written table, every sleep state has a path back to an active state that avoids off.
@@ -15,8 +18,8 @@ None.
 7. The text that's written is the table that was checked, and reads back as that table, with the
    same holds.
 8. No two signals share a name or a bit, and no two states share a name.
-9. A command changes only what it names, along with a removed state's transitions and holds. A
-   refused command leaves the table as it was.
+9. A command changes only what it names, along with a removed state's transitions and holds, and the
+   guards that a `prefer` overlaps. A refused command leaves the table as it was.
 10. A change counts as unwritten until a write succeeds.
 11. At a terminal, no command, Ctrl-C or lost output drops unwritten changes without asking.
 12. Only `overwrite` replaces someone else's change to the file.
@@ -25,6 +28,8 @@ None.
 15. At a terminal, any typed answer but `y` or `yes`, in either case, keeps the shell open.
 16. `step` and `path` never give a blocked transition.
 17. A hold always names a declared state and signal.
+18. After a `prefer` is accepted, FROM takes the new transition whenever GUARD is true there.
+19. Whenever that GUARD is false, and in every other state, the device goes where it went before.
 
 ## Other rules
 - A finished table has at least one active state and one off state. It may have several of each, and
@@ -39,7 +44,14 @@ None.
 - A transition is forced if its guard is true on every word that its FROM state allows, but not on
   every word. It's noted by `check`, and by the line that makes it so. A further hold on its state
   doesn't note it again, and nor does `write` or opening a file.
-- Holds never excuse an overlap.
+- Holds never excuse an overlap. So `prefer` narrows a transition even if the two only overlap on
+  words that the state doesn't allow.
+- `prefer` is refused if a narrowed guard could never hold (rule 6), or would be nested too deeply to
+  read back (rule 7). It names the first such transition in written order.
+- `prefer` may leave a transition blocked or forced, whether it's the new one or a narrowed one. One
+  that was forced before it was narrowed isn't noted again.
+- A narrowed guard is simplified in only two ways. One `!` cancels if the whole of GUARD is a
+  negation, and a guard that's just `true` counts as no guard, so it gets only the new part.
 - A signal that can't be removed is reported with a transition that names it, or else with the first
   state that holds it.
 - A state stays as it is when none of its guards holds. A transition may lead back to its own state.
