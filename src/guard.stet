@@ -66,6 +66,20 @@ pub fn Guard.named_bits(self) -> u64 {
   }
 }
 
+// Returns `self & !other`, without a leading `true &` or a new `!!`.
+pub fn Guard.unless(self, other: Guard) -> Guard {
+  claim every word: u64 {
+    result.is_true_on(word) == (@is_true_on(word) and not other.is_true_on(word))
+  }
+
+  claim every bit: Bit {
+    result.mentions(bit) == (@mentions(bit) or other.mentions(bit))
+  }
+
+  opposite: Guard = if other is :negated(inner) { inner } else { :negated(other) }
+  if self is :constant(true) { opposite } else { :both(self, opposite) }
+}
+
 // Two words that agree on the bits that a guard names get the same answer from it.
 pub proof fn depends_only_on_named_bits(guard: Guard, a: u64, b: u64) {
   require every bit: Bit {

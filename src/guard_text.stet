@@ -2,10 +2,13 @@
 part proofs/guard_text
 
 import ./guard { Bit, Guard }
-import ./guard_grammar { is_operand, is_product, is_sum, means, products_join, sums_join }
+import ./guard_grammar {
+  has_one_meaning, is_operand, is_product, is_sum, means, products_join, sums_join,
+}
 import ./power_table { Signals, are_well_named, find_signal, names_only }
 import ./syntax {
-  Mistake, is_name, is_plain, splits_around, splits_at, token_list, word_is_one_token, unexpected,
+  Mistake, is_name, is_plain, splits_around, splits_at, token_list, tokens_of, word_is_one_token,
+  unexpected,
 }
 
 type Operator = conjunction | disjunction
@@ -170,6 +173,21 @@ pub fn format(guard: Guard, signals: Signals) -> Text {
       "{first} | {second}"
     }
   }
+}
+
+// Returns the guard as its text would be read, or none if that's nested too deeply. It's balanced
+// afresh, so a guard that keeps growing at one end doesn't get deep.
+pub fn read_back(guard: Guard, signals: Signals) -> Guard? {
+  proved require names_only(guard, signals), are_well_named(signals)
+  claim if result is some(back) {
+    names_only(back, signals)
+      and every word: u64 { back.is_true_on(word) == guard.is_true_on(word) }
+  }
+
+  text = format(guard, signals)
+  back = parse(tokens_of(text), signals) catch _ { return none }
+  proof has_one_meaning(token_list(text.bytes), back, guard, signals)
+  back
 }
 
 // The grammar's forms, from the one that binds most tightly.

@@ -1,5 +1,4 @@
 import ./solver { find_word }
-import ./syntax { tokens_of }
 
 const abc: Signals = Map.of_pairs([(0, "a"), (1, "b"), (2, "c")])
 
@@ -20,6 +19,33 @@ test "the operators bind as they do in C" {
 }
 
 expect format(read_guard("((a)&&(b&c))|(!(a|b)&(!c|a))"), abc) == "a & b & c | !(a | b) & (!c | a)"
+
+test "a narrowed guard has only the parentheses it needs, and is simplified in just two ways" {
+  for (guard, other, narrowed) in [
+    ("a & b", "b | c", "a & b & !(b | c)"),
+    ("a | b", "c", "(a | b) & !c"),
+    ("a", "!b & !c", "a & !(!b & !c)"),
+    ("a & !b", "b", "a & !b & !b"),
+    ("a", "(!b)", "a & b"),
+    ("a", "!!b", "a & !b"),
+    ("a", "!!!b", "a & !!b"),
+    ("a", "!(b | c)", "a & (b | c)"),
+    ("a", "!(b & c)", "a & b & c"),
+    ("true", "a", "!a"),
+    ("true", "!(a | b)", "a | b"),
+    ("!false", "a", "!false & !a"),
+    ("true & true", "a", "true & true & !a"),
+  ] {
+    expect read_back(read_guard(guard).unless(read_guard(other)), abc) is some(back)
+      and format(back, abc) == narrowed
+  }
+}
+
+test "a guard isn't read back if narrowing has nested it too deeply" {
+  deepest = read_guard("a | " + "!".repeat(999) + "b")
+  expect read_back(deepest, abc) == deepest
+  expect read_back(deepest.unless(:signal(2)), abc) is none
+}
 
 fn mistake_in(text: Str) -> Text {
   _ = read_guard(text) catch e { return e.message }
