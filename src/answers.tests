@@ -55,3 +55,4 @@ expect ask("show").ends_with("transition deep -> off\ntransition off -> on\n")
 expect ask("help").contains("step STATE [SIGNAL|WORD]...\n")
 expect ask("help").contains("\nhold STATE SIGNAL low|high\n")
 expect ask("help").contains(" | hold STATE SIGNAL | ")
+expect ask("help").contains("\nprefer FROM -> TO when GUARD\n")

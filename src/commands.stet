@@ -60,6 +60,7 @@ pub type Question = show | path(state: Str) | step(state: Str, inputs: [Str]) | 
 
 pub type Command =
   | declare(Declaration)
+  | prefer(Arrow)
   | remove(Removal)
   | ask(Question)
   | check
@@ -71,6 +72,7 @@ pub table Verb | operands: Str             | summary: Str {
   state        | "NAME active|sleep|off"   | "add a state"
   hold         | "STATE SIGNAL low|high"   | "say that the signal always reads that way in that state"
   transition   | "FROM -> TO [when GUARD]" | "add a transition"
+  prefer       | "FROM -> TO when GUARD"   | "add a transition, and narrow the state's others that it would overlap"
   remove       | "signal NAME | state NAME | hold STATE SIGNAL | transition FROM -> TO [when GUARD]" | "remove it, and a state's transitions and holds too"
   show         | ""                        | "print the table as it stands"
   path         | "STATE"                   | "print a state's shortest paths to an active state and to off"
@@ -106,6 +108,7 @@ fn parse_operands(verb: Verb, operands: [Str]) -> Command? {
     (:state, [name, kind]) => :declare(:state(new_name(name), try Kind.from_name(kind)))
     (:hold, [state, signal, level]) => :declare(:hold(state, signal, try Level.from_name(level)))
     (:transition, _) => :declare(:transition(try parse_arrow(operands)))
+    (:prefer, [_, _, _, "when", ..]) => :prefer(try parse_arrow(operands))
     (:remove, ["signal", name]) => :remove(:signal(name))
     (:remove, ["state", name]) => :remove(:state(name))
     (:remove, ["hold", state, signal]) => :remove(:hold(state, signal))

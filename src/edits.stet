@@ -5,6 +5,7 @@ import ./guard { Bit, Guard }
 import ./guard_grammar { means }
 import ./guard_text { signal_named }
 import ./power_table { PowerTable, Refusal, State, Transition, held_level, names_only }
+import ./preference { Preference, add_preferred }
 import ./syntax { Mistake, tokens_of }
 import ./table_grammar {
   Entry, adds, declares, describes, describes_one_table, has_no_byte_order_mark, is_same_table,
@@ -48,6 +49,15 @@ pub fn declare(edit power: PowerTable, declaration: Declaration) -> Entry {
   } catch Refusal(refusal) {
     fail explain(power, refusal)
   }
+}
+
+pub fn prefer(edit power: PowerTable, arrow: Arrow) -> Preference {
+  claim if fails { identical(power, old power) }
+
+  from = state_named(power, arrow.from)
+  to = state_named(power, arrow.to)
+  guard = guard_of(power, arrow)
+  add_preferred(edit power, from, to, guard) catch refusal { fail explain(power, refusal) }
 }
 
 // Returns the transitions and holds that were removed, as text, so that they can be typed in again.
@@ -183,6 +193,9 @@ fn explain(power: PowerTable, refusal: Refusal) -> Mistake {
     :never_holds => "that guard can never hold"
     :overlaps(rival, word) =>
       "overlaps {table_text.transition(power, rival)}: both hold on {table_text.word(power, word)}"
+    :covers(rival) => "{table_text.transition(power, rival)} could never be taken; remove it first"
+    :nests_too_deeply(rival) =>
+      "narrowing {table_text.transition(power, rival)} would nest its guard too deeply"
   }
 
   Mistake { message }

@@ -14,7 +14,7 @@ const sample = """
 
   """
 
-// Returns what was removed, or why the line was refused.
+// Returns what was removed or narrowed, or why the line was refused.
 fn run(edit power: PowerTable, line: Str) -> Text {
   {
     match commands.parse(tokens_of(line)) {
@@ -22,6 +22,8 @@ fn run(edit power: PowerTable, line: Str) -> Text {
         _ = declare(edit power, declaration)
         ""
       }
+      some(:prefer(arrow)) =>
+        prefer(edit power, arrow).narrowed.map(id => table_text.transition(power, id)).join("; ")
       some(:remove(removal)) => remove(edit power, removal).join("; ")
       else => panic("the line should change the table")
     }
@@ -161,4 +163,51 @@ test "a hold goes by itself or with its state, and then frees its signal" {
   expect run(edit power, "state nap sleep") == ""
   expect table_text.format(power)
     == "signal b 5\n\nstate on active\nstate off off\nstate nap sleep\n\nhold on b high\n"
+}
+
+test "a refused prefer says why, and narrows nothing" {
+  var power = read_table(sample)
+  usage = "usage: prefer FROM -> TO when GUARD"
+  covered = "could never be taken; remove it first"
+  for (line, reason) in [
+    ("prefer on -> off", usage),
+    ("prefer on to off when lid", usage),
+    ("prefer on -> off when", `expected a signal, "!" or "(" at the end of the line`),
+    ("prefer deep -> off when lid", "there's no state named deep"),
+    ("prefer on -> deep when lid", "there's no state named deep"),
+    ("prefer on -> off when timer", "there's no signal named timer"),
+    ("prefer on -> off when lid & !lid", "that guard can never hold"),
+    ("prefer nap -> on when lid", "nap -> on when lid {covered}"),
+    ("prefer nap -> off when true", "nap -> on when lid {covered}"),
+    ("prefer off -> off when lid | !lid", "off -> on {covered}"),
+
+    // The first of nap's transitions could be narrowed, but the second can't.
+    ("prefer nap -> off when button", "nap -> on when button & !lid {covered}"),
+  ] {
+    expect run(edit power, line) == reason
+    expect table_text.format(power) == sample
+  }
+}
+
+test "narrowed transitions are in written order, even after a removal" {
+  var power = read_table(sample + "signal hot 9\ntransition on -> on when lid & !button")
+  expect run(edit power, "remove transition on -> nap") == "on -> nap when !lid & !button"
+  expect run(edit power, "prefer on -> nap when hot")
+    == "on -> off when button & !hot; on -> on when lid & !button & !hot"
+}
+
+test "a prefer is refused just if a narrowed guard would be too deep to read back" {
+  // Narrowing puts the old guard in parentheses, and the new one in `!( )`.
+  (old_depth, new_depth, fits) = each((998, 997, true), (999, 1, false), (2, 998, false))
+  arrow = "deep -> on when lid | {"!".repeat(old_depth)}button"
+  var power = read_table(sample + "signal hot 9\nstate deep sleep\ntransition {arrow}")
+  before = table_text.format(power)
+  answer = run(edit power, "prefer deep -> off when hot & {"!".repeat(new_depth)}lid")
+  after = table_text.format(power)
+  if fits {
+    expect answer.starts_with("deep -> on when (lid | ") and after.contains(answer)
+    expect table_text.format(read_table(after)) == after
+  } else {
+    expect answer == "narrowing {arrow} would nest its guard too deeply" and after == before
+  }
 }

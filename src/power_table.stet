@@ -26,6 +26,8 @@ pub type Refusal =
   | already_held(state: Id<State>, bit: Bit)
   | never_holds
   | overlaps(rival: Id<Transition>, word: u64)
+  | covers(rival: Id<Transition>)
+  | nests_too_deeply(rival: Id<Transition>)
 
 pub type PowerTable {
   pub readonly signals: Signals = Map(),
@@ -301,7 +303,7 @@ fn PowerTable.objection(self, from: Id<State>, guard: Guard) -> Refusal? {
   none
 }
 
-fn shared_word(a: Guard, b: Guard) -> u64? {
+pub fn shared_word(a: Guard, b: Guard) -> u64? {
   claim match result {
     some(word) => a.is_true_on(word) and b.is_true_on(word)
     none => not can_both_hold(a, b)
@@ -349,6 +351,24 @@ pub fn PowerTable.add_transition(
   @targets.put(to, id)
   @next_rank += 1
   id
+}
+
+// Gives a transition a guard that holds on no new word, and so can't overlap another.
+pub fn PowerTable.narrow_transition(edit self, id: Id<Transition>, guard: Guard) {
+  proved require @transitions.has(id), names_only(guard, @signals), can_hold(guard)
+  proved require every word: u64 {
+    if guard.is_true_on(word) { @transitions.at(id).guard.is_true_on(word) }
+  }
+
+  claim @transitions.has(id) and @transitions.at(id).guard == guard
+
+  // Nothing else changes.
+  claim @transitions.at(id).rank == (old @transitions).at(id).rank
+  claim every other: Id<Transition> { other == id or @agrees_on_transition(old self, other) }
+  claim identical(self, PowerTable { ..old self, transitions: @transitions, blocked: @blocked })
+
+  if @states.at(@source(id)).holds.block(guard) { @blocked.add(id) }
+  @transitions.at(id).guard = guard
 }
 
 pub fn PowerTable.remove_signal(edit self, bit: Bit) {

@@ -62,6 +62,13 @@ pub fn Shell.run(edit self, line: Str) {
       if forced_by(@power, added) is some(id) { note_forced(@power, id) }
       @note_change()
     }
+    :prefer(arrow) => {
+      for id in edits.prefer(edit @power, arrow).narrowed {
+        io.print_error("narrowed {table_text.transition(@power, id)}")
+      }
+
+      @note_change()
+    }
     :remove(removal) => {
       for removed in edits.remove(edit @power, removal) { io.print_error("removed {removed}") }
       @note_change()
@@ -81,6 +88,7 @@ pub fn rehearse(edit power: PowerTable, line: Str) {
   tokens = tokens_of(line)
   match commands.parse(tokens) {
     some(:declare(declaration)) => _ = edits.declare(edit power, declaration)
+    some(:prefer(arrow)) => _ = edits.prefer(edit power, arrow)
     some(:remove(removal)) => _ = edits.remove(edit power, removal)
     some(:ask(question)) => _ = answers.answer(power, question)
     some(:check | :write(_) | :quit) | none => {}
