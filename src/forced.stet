@@ -1,6 +1,6 @@
 // Finds the transitions that holds force. That may be meant, so they're noted and not refused.
 import idmap { Id }
-import ./power_table { PowerTable, Transition }
+import ./power_table { PowerTable, State, Transition }
 import ./table_grammar { Entry, adds, has_entry }
 
 pub spec fn is_forced(power: PowerTable, id: Id<Transition>) -> Bool {
@@ -18,8 +18,17 @@ pub fn all_forced(power: PowerTable) -> List<Id<Transition>> {
   power.in_written_order(power.transitions.ids().filter(id => holds_force(power, id)))
 }
 
-// Returns the transition that wouldn't be forced without this entry. A state has at most one that's
-// forced, since two would overlap.
+// A state has at most one transition that's forced, since two would overlap.
+pub fn forced_in(power: PowerTable, state: Id<State>) -> Id<Transition>? {
+  claim match result {
+    some(id) => power.sources.owner_of(id) == state and is_forced(power, id)
+    none => every id in power.sources.members_of(state) { not is_forced(power, id) }
+  }
+
+  power.sources.members_of(state).first_where(id => holds_force(power, id))
+}
+
+// Returns the transition that wouldn't be forced without this entry.
 pub fn forced_by(power: PowerTable, added: Entry) -> Id<Transition>? {
   claim if result is some(id) { is_forced(power, id) }
 
@@ -27,7 +36,7 @@ pub fn forced_by(power: PowerTable, added: Entry) -> Id<Transition>? {
     :signal(_) | :state(_) => none
     :transition(id) => if holds_force(power, id) { id } else { none }
     :hold(state, bit) => {
-      id = try power.sources.members_of(state).first_where(id => holds_force(power, id))
+      id = try forced_in(power, state)
       others = power.states.at(state).holds.with_level(bit, none)
       if others.force(power.transitions.at(id).guard) { none } else { id }
     }

@@ -786,6 +786,46 @@ test "a refused prefer stops a piped write, and transition still refuses an over
   })
 }
 
+test "prefer can block or force a transition, and notes only one that it forces" with scenarios {
+  nap = lamp + "signal hot 1\nstate nap sleep\nhold nap button high\n"
+  stranded = "no wake path from nap"
+  (way_out, preferred, remarks) = each(
+    (
+      "nap -> on",
+      "!button",
+      """
+        narrowed nap -> on when button
+        note: holds force nap -> on when button
+        unfinished: holds block nap -> off when !button
+        """,
+    ),
+    (
+      "nap -> on when hot",
+      "button",
+      """
+        narrowed nap -> on when hot & !button
+        note: holds force nap -> off when button
+        unfinished: holds block nap -> on when hot & !button; {stranded}
+        """,
+    ),
+    // These two only overlap on words that nap doesn't allow, and the first was forced already.
+    (
+      "nap -> on when button | hot",
+      "!button",
+      """
+        narrowed nap -> on when (button | hot) & button
+        unfinished: holds block nap -> off when !button
+        """,
+    ),
+  )
+
+  with_tool(() => {
+    write_file("t", nap + "transition {way_out}")
+    expect run_command("t", input: "prefer nap -> off when {preferred}")
+      == CommandResult { stderr: "{remarks}\nthe latest changes weren't written\n" }
+  })
+}
+
 test "a file can't have a prefer line" with scenarios {
   with_tool(() => {
     write_file("t", hot_laptop + "prefer S3 -> S5 when hot\n")

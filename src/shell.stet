@@ -7,7 +7,7 @@ import ./checks { examine, is_finished }
 import ./commands
 import ./destination { Destination }
 import ./edits
-import ./forced { all_forced, forced_by }
+import ./forced { all_forced, forced_by, forced_in }
 import ./power_table { PowerTable, Transition }
 import ./syntax { Mistake, token_list, tokens_of }
 import ./table_grammar { Entry, adds, declares, is_declaration }
@@ -63,10 +63,13 @@ pub fn Shell.run(edit self, line: Str) {
       @note_change()
     }
     :prefer(arrow) => {
+      from = edits.state_named(@power, arrow.from)
+      already_forced = forced_in(@power, from)
       for id in edits.prefer(edit @power, arrow).narrowed {
         io.print_error("narrowed {table_text.transition(@power, id)}")
       }
 
+      if forced_in(@power, from) is some(id) and already_forced != id { note_forced(@power, id) }
       @note_change()
     }
     :remove(removal) => {
