@@ -98,6 +98,22 @@ fn Row.written(self) -> Text {
   if @guard == :constant(true) { @arrow() } else { "{@arrow()} when {@guard.written()}" }
 }
 
+fn Row.overlaps(self, other: Row) -> Bool {
+  @from == other.from and can_all_hold([@guard, other.guard])
+}
+
+// What's left of this row once the other is preferred.
+fn Row.giving_way_to(self, preferred: Row) -> Row {
+  if not @overlaps(preferred) { return self }
+  new_part = match preferred.guard {
+    :negation(inner) => inner
+    else => Formula.negation(preferred.guard)
+  }
+
+  if @written() == @arrow() { return Row { ..self, guard: new_part } }
+  Row { ..self, guard: :product(@guard, new_part) }
+}
+
 data Pull { place: Place, signal: Signal, is_high: Bool }
 
 fn Pull.level(self) -> Str {
@@ -112,6 +128,7 @@ type Step =
   | add_pull(Pull)
   | remove_pull(Place, Signal)
   | add_row(Row)
+  | prefer_row(Row)
   | remove_row(Row)
   | remove_arrow(from: Place, to: Place)
 
@@ -124,6 +141,7 @@ fn Step.line(self) -> Text {
     :add_pull(pull) => "hold {pull.place.text} {pull.signal.text} {pull.level()}"
     :remove_pull(place, signal) => "remove hold {place.text} {signal.text}"
     :add_row(row) => "transition {row.arrow()} when {row.guard.typed()}"
+    :prefer_row(row) => "prefer {row.arrow()} when {row.guard.typed()}"
     :remove_row(row) => "remove transition {row.arrow()} when {row.guard.typed()}"
     :remove_arrow(from, to) => "remove transition {from.text}->{to.text}"
   }
@@ -140,6 +158,13 @@ fn Model.pulls_in(self, place: Place) -> List<Pull> {
   @pulls.filter(pull => pull.place == place).sorted_by(pull => @signals[pull.signal].bit)
 }
 
+fn Model.is_well_formed(self, row: Row) -> Bool {
+  @places.has(row.from)
+    and @places.has(row.to)
+    and row.guard.signals().all(signal => @signals.has(signal))
+    and can_all_hold([row.guard])
+}
+
 fn Model.allows(self, step: Step) -> Bool {
   match step {
     :add_signal(signal, pin) => not @signals.has(signal) and not @signals.values().has(pin)
@@ -152,11 +177,9 @@ fn Model.allows(self, step: Step) -> Bool {
       and @signals.has(pull.signal)
       and not @pulls_in(pull.place).any(other => other.signal == pull.signal)
     :remove_pull(place, signal) => @pulls_in(place).any(pull => pull.signal == signal)
-    :add_row(row) => @places.has(row.from)
-      and @places.has(row.to)
-      and row.guard.signals().all(signal => @signals.has(signal))
-      and can_all_hold([row.guard])
-      and not @rows.any(other => other.from == row.from and can_all_hold([other.guard, row.guard]))
+    :add_row(row) => @is_well_formed(row) and not @rows.any(other => other.overlaps(row))
+    :prefer_row(row) =>
+      @is_well_formed(row) and @rows.all(other => can_all_hold([other.giving_way_to(row).guard]))
     :remove_row(row) => @rows.any(other => other.written() == row.written())
     :remove_arrow(from, to) => @rows.count(row => row.from == from and row.to == to) == 1
   }
@@ -176,6 +199,7 @@ fn Model.apply(edit self, step: Step) {
     :remove_pull(place, signal) =>
       @pulls.retain(pull => pull.place != place or pull.signal != signal)
     :add_row(row) => @rows.push(row)
+    :prefer_row(row) => @rows = @rows.map(other => other.giving_way_to(row)) + [row]
     :remove_row(row) => @rows.retain(other => other.written() != row.written())
     :remove_arrow(from, to) => @rows.retain(row => row.from != from or row.to != to)
   }
@@ -207,10 +231,25 @@ fn Model.rows_in_order(self) -> List<Row> {
   @places.keys().flat_map(place => @rows.filter(row => row.from == place))
 }
 
-fn Model.notes(self) -> List<Text> {
+fn Model.forced_rows(self) -> List<Row> {
   @rows_in_order()
     .filter(row => not @answers(row).has(false) and can_all_hold([:negation(row.guard)]))
-    .map(row => "note: holds force {row.written()}")
+}
+
+fn Row.note(self) -> Text { "note: holds force {@written()}" }
+fn Model.notes(self) -> List<Text> { @forced_rows().map(row => row.note()) }
+
+// What an allowed step says that it narrowed, and then what it notes.
+fn Model.remarks_on(self, step: Step) -> List<Text> {
+  var narrowed = List<Row>(), already_forced = @forced_rows(), after = copy self
+  if step is :prefer_row(preferred) {
+    narrowed = @rows.filter(row => row.overlaps(preferred)).map(row => row.giving_way_to(preferred))
+    already_forced = already_forced.map(row => row.giving_way_to(preferred))
+  }
+
+  after.apply(step)
+  narrowed.map(row => "narrowed {row.written()}")
+    + after.forced_rows().filter(row => not already_forced.has(row)).map(row => row.note())
 }
 
 // What `check` finds wrong.
@@ -247,6 +286,7 @@ fn Model.lines(self) -> List<Text> {
 type Move =
   | step(Step)
   | add_free_row(Row)
+  | prefer_signal(row_at: u8, signal_at: u8, is_high: Bool)
   | remove_row_at(u8)
   | pull_on_row(row_at: u8, signal_at: u8, is_high: Bool)
   | remove_pull_at(u8)
@@ -265,6 +305,11 @@ fn Model.step_for(self, move: Move) -> Step? {
       }
 
       :add_row(Row { ..row, guard })
+    }
+    :prefer_signal(row_at, signal_at, is_high) => {
+      row = try item_at(@rows, row_at)
+      signal = Formula.signal(try item_at(@signals.keys(), signal_at))
+      :prefer_row(Row { ..row, guard: if is_high { signal } else { :negation(signal) } })
     }
     :remove_row_at(at) => :remove_row(try item_at(@rows, at))
     :pull_on_row(row_at, signal_at, is_high) => {
@@ -307,10 +352,10 @@ fn reply(edit shell: Shell, line: Str) -> Reply {
   :printed(Stdout.out.utf8_lossy())
 }
 
-// The notes that the latest line gave.
-fn notes_given() -> List<Text> {
+// What the latest line said that it narrowed, and the notes that it gave.
+fn remarks_given() -> List<Text> {
   remarks = Stderr.bytes.utf8_lossy()
-  remarks.lines().filter(line => line.starts_with("note: ")).map(line => "{line}")
+  remarks.lines().filter(line => line.cut(' ').0 is "narrowed" | "note:").map(line => "{line}")
 }
 
 fn Model.word_of(self, high: [Signal]) -> u64 {
@@ -343,9 +388,8 @@ test "a session agrees with a plain model" (moves: List<Move>) {
     is_allowed = model.allows(step)
     expect (rehearsed(shell.power, step.line()) is not none) == is_allowed
     expect (reply(edit shell, step.line()) is :printed(_)) == is_allowed
-    earlier_notes = model.notes()
+    expect remarks_given() == if is_allowed { model.remarks_on(step) } else { [] }
     if is_allowed { model.apply(step) }
-    expect notes_given() == model.notes().filter(note => not earlier_notes.has(note))
     is_unwritten = is_unwritten or is_allowed
     expect shell.has_unwritten_changes == is_unwritten
 
@@ -355,16 +399,16 @@ test "a session agrees with a plain model" (moves: List<Move>) {
 
     problems = model.problems().join("; ")
     if problems.is_empty() {
-      expect reply(edit shell, "check") is :printed(_) and notes_given() == model.notes()
+      expect reply(edit shell, "check") is :printed(_) and remarks_given() == model.notes()
       expect reply(edit shell, "write") == :printed(text)
       is_unwritten = false
     } else {
       expect reply(edit shell, "check") == :refused("unfinished: {problems}")
-      expect notes_given() == model.notes()
+      expect remarks_given() == model.notes()
       expect reply(edit shell, "write") is :refused(_) and Stdout.out.is_empty()
     }
 
-    expect notes_given().is_empty()
+    expect remarks_given().is_empty()
     expect shell.has_unwritten_changes == is_unwritten
   }
 
