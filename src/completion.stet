@@ -22,7 +22,7 @@ fn words_after(power: PowerTable, tokens: [Str]) -> List<Text> {
     [] => Verb.all.map(verb => "{verb.name}")
     ["state", _] => Kind.all.map(kind => "{kind.name}")
     ["hold", _, _] => Level.all.map(level => "{level.name}")
-    ["transition", ..] => words_in_arrow(power, tokens[1..])
+    ["transition" | "prefer", ..] => words_in_arrow(power, tokens[1..])
     ["remove"] => ["signal", "state", "hold", "transition"]
     ["remove", "transition", ..] => words_in_arrow(power, tokens[2..])
     ["hold"] | ["remove", "state" | "hold"] | ["path"] | ["step"] => state_names(power)

@@ -11,6 +11,9 @@ fn offered(typed: Str) -> Text { complete(sample(), typed).candidates.join(",") 
 test "commands and their keywords are completed" {
   expect offered("s") == "signal,state,show,step"
   expect offered("tr") == "transition "
+  expect offered("p") == "prefer,path"
+  expect offered("prefer on ") == "-> "
+  expect offered("prefer on -> off ") == "when "
   expect offered("state nap ") == "active,sleep,off"
   expect offered("h") == "hold,help"
   expect offered("hold light lid ") == "low,high"
@@ -28,6 +31,8 @@ test "a state is offered where a state goes" {
     "hold ",
     "transition ",
     "transition on->",
+    "prefer ",
+    "prefer on -> ",
     "remove transition on -> ",
     "remove state ",
     "remove hold ",
@@ -39,7 +44,7 @@ test "a state is offered where a state goes" {
 }
 
 test "a signal is offered where a signal goes" {
-  guard = "transition on -> off when "
+  guard = each("transition", "prefer") + " on -> off when "
   place = each(
     guard,
     guard + "!(",

@@ -878,6 +878,18 @@ test "Tab completes a hold and its removal, and each is an unwritten change" wit
   })
 }
 
+test "Tab completes a prefer, which is checked in the editor and is an unwritten change"
+    with scenarios {
+  with_tool(() => {
+    shell = start_at_terminal()
+    press(shell, "signal hot 1\rwrite\r", "written")
+    press(shell, "pr\ton\t\ton\t\tb\t", "power> prefer on -> on when button")
+    press(shell, "\r", "on -> off when button could never be taken; remove it first")
+    press(shell, "& h\t\r", "narrowed on -> off when button & !(button & hot)")
+    press(shell, "quit\r", "Quit anyway?")
+  })
+}
+
 test "a refused line stays in the editor, to be corrected" with scenarios {
   with_tool(() => {
     shell = start_at_terminal()
