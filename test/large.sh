@@ -83,3 +83,32 @@ test "$(grep -c '^removed hold s1 ' err)" = 64
 test "$(grep -c '^note: holds force ' err)" = 19999
 grep -q '^unfinished: holds block s3 -> s2 when b3 & !b63, .* and 19992 more; no wake path' err
 test "$(grep '^error' err | tr -cd '>' | wc -c)" -eq 19998
+
+# A prefer in the middle of the chain narrows just that state's transitions.
+printf 'prefer s9000 -> s0 when b0\nstep s9000 b0 b63\nwrite\n' | "$PROGRAM" chain.power > out 2> err
+test "$(grep -c '^narrowed s9000 -> ' err)" = 2
+grep -qxF '0x8000000000000001 (b0, b63): s9000 -> s0 when b0' out
+echo check | "$PROGRAM" chain.power > out
+
+# The deepest guards can be narrowed, written and read back.
+printf 'prefer on -> off when b\nwrite\n' | "$PROGRAM" deep.power 2> err
+test "$(grep -c '^narrowed .* & !b$' err)" = 2
+echo check | "$PROGRAM" deep.power > out
+
+# A state has a transition for each level of nine signals, and eight prefers narrow them all.
+awk 'BEGIN {
+  for (bit = 0; bit < 64; bit++) print "signal b" bit, bit
+  print "state on active\nstate off off"
+  for (n = 0; n < 512; n++) {
+    guard = "true"
+    for (bit = 0; bit < 9; bit++) guard = guard " & " (int(n / 2 ^ bit) % 2 ? "b" : "!b") bit
+    print "transition on -> off when", guard
+  }
+}' > wide.power
+awk 'BEGIN {
+  for (bit = 56; bit < 64; bit++) print "prefer on -> on when b" bit
+  print "write"
+}' | "$PROGRAM" wide.power 2> err
+test "$(grep -c '^narrowed on -> off ' err)" = 4096
+echo show | "$PROGRAM" wide.power > shown
+test "$(grep -c '8 & !b56 & !b57 & !b58 & !b59 & !b60 & !b61 & !b62 & !b63$' shown)" = 512
