@@ -8,6 +8,17 @@ import ./table_grammar { is_declaration, kind_word, level_word }
 // `guard` has the tokens after `when`, if there is one.
 pub data Arrow { from: Str, to: Str, guard: [Str]? }
 
+pub spec fn Arrow.is_spelled(self, tokens: [Str]) -> Bool {
+  tokens.size >= 3
+    and tokens[0] == @from
+    and tokens[1] == "->"
+    and tokens[2] == @to
+    and match @guard {
+      some(guard) => tokens.size > 3 and tokens[3] == "when" and tokens[4..] == guard
+      none => tokens.size == 3
+    }
+}
+
 // A line that a table's text can have.
 pub type Declaration =
   | signal(name: Str, bit: Bit)
@@ -37,15 +48,8 @@ pub spec fn Declaration.is_spelled(self, tokens: [Str]) -> Bool {
       and tokens[1] == state
       and tokens[2] == signal
       and tokens[3].bytes == level_word(level)
-    :transition(arrow) => tokens.size >= 4
-      and tokens[0] == "transition"
-      and tokens[1] == arrow.from
-      and tokens[2] == "->"
-      and tokens[3] == arrow.to
-      and match arrow.guard {
-        some(guard) => tokens.size > 4 and tokens[4] == "when" and tokens[5..] == guard
-        none => tokens.size == 4
-      }
+    :transition(arrow) =>
+      tokens.size > 0 and tokens[0] == "transition" and arrow.is_spelled(tokens[1..])
   }
 }
 
@@ -94,6 +98,10 @@ pub fn parse(tokens: [Str]) -> Command? {
 
   claim if succeeds { (result is none) == tokens.is_empty() }
   claim if succeeds { (result is some(:declare(_))) == is_declaration(tokens) }
+  claim if succeeds { (result is some(:prefer(_))) == (tokens.first() == "prefer") }
+  claim if succeeds and result is some(:prefer(arrow)) {
+    arrow.guard is not none and arrow.is_spelled(tokens[1..])
+  }
 
   first = try tokens.first()
   verb = Verb.from_name(first)

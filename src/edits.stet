@@ -5,11 +5,11 @@ import ./guard { Bit, Guard }
 import ./guard_grammar { means }
 import ./guard_text { signal_named }
 import ./power_table { PowerTable, Refusal, State, Transition, held_level, names_only }
-import ./preference { Preference, add_preferred }
+import ./preference { Preference, add_preferred, prefers }
 import ./syntax { Mistake, tokens_of }
 import ./table_grammar {
-  Entry, adds, declares, describes, describes_one_table, has_no_byte_order_mark, is_same_table,
-  line_is_read,
+  Entry, adds, declares, describes, describes_one_table, has_no_byte_order_mark, is_arrow,
+  is_same_table, line_is_read,
 }
 import ./table_text
 
@@ -53,6 +53,13 @@ pub fn declare(edit power: PowerTable, declaration: Declaration) -> Entry {
 
 pub fn prefer(edit power: PowerTable, arrow: Arrow) -> Preference {
   claim if fails { identical(power, old power) }
+
+  // It prefers just what the line says.
+  claim if succeeds {
+    prefers(old power, power, result.added) and every tokens: List<Str> {
+      if arrow.is_spelled(tokens) { is_arrow(tokens, power, result.added) }
+    }
+  }
 
   from = state_named(power, arrow.from)
   to = state_named(power, arrow.to)

@@ -9,8 +9,9 @@ import ./destination { Destination }
 import ./edits
 import ./forced { all_forced, forced_by, forced_in }
 import ./power_table { PowerTable, Transition }
+import ./preference { prefers }
 import ./syntax { Mistake, token_list, tokens_of }
-import ./table_grammar { Entry, adds, declares, is_declaration }
+import ./table_grammar { Entry, adds, declares, is_arrow, is_declaration }
 import ./table_text
 
 // How many stranded states or blocked transitions are named after a change. `check` names them all.
@@ -43,6 +44,13 @@ pub fn Shell.run(edit self, line: Str) {
   claim if succeeds and is_declaration(token_list(line.bytes)) {
     any added: Entry {
       adds(old @power, @power, added) and declares(token_list(line.bytes), @power, added)
+    }
+  }
+
+  // A prefer line adds what it says, narrows what that would overlap, and changes nothing else.
+  claim if succeeds and token_list(line.bytes).first() is some("prefer") {
+    any added: Id<Transition> {
+      prefers(old @power, @power, added) and is_arrow(token_list(line.bytes)[1..], @power, added)
     }
   }
 
