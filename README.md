@@ -48,6 +48,19 @@ true on none of those. No path uses it, and the table is unfinished while it has
 if its guard is true on all of those, though not on every word. That may be meant, so it only gets a
 note, from the line that forces it and from `check`.
 
+A thermal trip must beat everything else that a state does. `prefer` adds a transition, and narrows
+each of the state's others that it would overlap:
+
+    power> signal hot 2
+    ...
+    power> prefer S0 -> S5 when hot
+    narrowed S0 -> S3 when !lid_open & !button & !hot
+    narrowed S0 -> S5 when button & !hot
+    ...
+
+It's refused if one of those could then never be taken on any word, so remove that one first. The
+table keeps plain transitions, and removing the preferred one doesn't widen the others again.
+
 ## Commands
 | Command | What it does |
 |-|-|
@@ -55,6 +68,7 @@ note, from the line that forces it and from `check`.
 | `state NAME active\|sleep\|off` | Adds a state. |
 | `hold STATE SIGNAL low\|high` | Says that the signal always reads that way in that state. |
 | `transition FROM -> TO [when GUARD]` | Adds a transition. With no guard, it's always taken. |
+| `prefer FROM -> TO when GUARD` | Adds a transition, and turns each guard OLD that it would overlap into `(OLD) & !(GUARD)`. A file can't have this line. |
 | `remove signal NAME` | Removes a signal that no guard or hold names. |
 | `remove state NAME` | Removes a state with its transitions and holds, and prints those. |
 | `remove hold STATE SIGNAL` | Removes a hold. |
@@ -105,8 +119,15 @@ refused line has no effect on a later write.
 - After every change, no state has two transitions whose guards both hold on any 64-bit word, so
   there's never a choice of which to take.
 - After every change, each transition joins two existing states, and its guard names only declared
-  signals and holds on some word. A well-formed transition is refused only if its guard overlaps
-  another or can never hold.
+  signals and holds on some word. A well-formed `transition` line is refused only if its guard
+  overlaps another or can never hold.
+- After a `prefer` line is accepted, FROM takes the new transition whenever GUARD is true on the word
+  as FROM reads it. On any other word, and in every other state, the device goes where it went before.
+- `prefer` narrows just the transitions that it would overlap. They keep their targets, and nothing
+  else changes. How their guards are spelled, and the order they're written in, are only tested.
+- A well-formed `prefer` is refused only if its guard or a narrowed one could never hold, or if a
+  narrowed guard's text isn't accepted when it's read back. That only deep nesting causes the last is
+  only tested.
 - A guard's answer depends only on the bits that it names.
 - A name is one word, and no two signals or two states share one.
 - A refused command leaves the table as it was. A `signal`, `state`, `hold` or `transition` line
@@ -137,8 +158,9 @@ the longer proofs about it are in src/proofs/. Which bit of a word a number stan
 `is_high` in src/guard.stet.
 
 ## What's only tested
-- That a valid line is accepted, up to the limit on nesting. Random sessions with generated guards
-  and holds are compared with a plain model, as are the tables that they write and read back.
+- That a valid line is accepted, up to the limit on nesting. Random sessions with generated guards,
+  holds and `prefer` lines are compared with a plain model, as are the tables that they write and
+  read back.
 - The wording of messages, including which states and transitions `check`, the remarks and the notes
   name, which reason and line a refused write gives, and the warning about unwritten changes at the
   end of piped input.
