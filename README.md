@@ -113,21 +113,21 @@ refused line has no effect on a later write.
   but off has one that leads to another state.
 - The transitions that are found for `step` and `path` are never blocked. `step` finds the one whose
   guard is true on its word once the state's holds are applied.
-- `check` finds exactly the forced transitions. One that's found after a change is forced, but that
-  it's found just when that line forced it is only tested.
+- `check` finds exactly the forced transitions. A transition that's noted after a change is forced.
+  That the note comes from just the line that forced it is only tested.
 - After every change, each hold belongs to an existing state and names a declared signal.
 - After every change, no state has two transitions whose guards both hold on any 64-bit word, so
   there's never a choice of which to take.
 - After every change, each transition joins two existing states, and its guard names only declared
-  signals and holds on some word. A well-formed `transition` line is refused only if its guard
-  overlaps another or can never hold.
+  signals and holds on some word.
 - After a `prefer` line is accepted, FROM takes the new transition whenever GUARD is true on the word
   as FROM reads it. On any other word, and in every other state, the device goes where it went before.
 - `prefer` narrows just the transitions that it would overlap. They keep their targets, and nothing
   else changes. How their guards are spelled, and the order they're written in, are only tested.
-- A well-formed `prefer` is refused only if its guard or a narrowed one could never hold, or if a
-  narrowed guard's text isn't accepted when it's read back. That only deep nesting causes the last is
-  only tested.
+- The table refuses a `transition` only if its guard overlaps another or can never hold. It refuses
+  a `prefer` only if its guard or a narrowed one could never hold, or a narrowed one couldn't be read
+  back. Before that, the line has to be read and its names looked up. That every valid line gets so
+  far, and that only deep nesting stops a guard from being read back, are only tested.
 - A guard's answer depends only on the bits that it names.
 - A name is one word, and no two signals or two states share one.
 - A refused command leaves the table as it was. A `signal`, `state`, `hold` or `transition` line
@@ -139,18 +139,21 @@ refused line has no effect on a later write.
   the table that was checked, and no others. If that text is accepted when it's read back, it gives
   the same signals, states, holds and transitions, with guards that hold on the same words. That it's
   accepted is only tested, and so is the order of its lines.
-- Every change counts as unwritten until a write of the table succeeds. At a terminal, the shell
-  doesn't exit with unwritten changes unless its question was answered with `y` or `yes`, in either
-  case, or the input ended there (Ctrl-D), or the terminal can't be read. A signal can still end it.
-  Turning keys into an answer, that a yes does quit, and that Ctrl-C doesn't, are only tested.
-- A plain save expects the file to hold what the shell last read or wrote, even after a save has
-  failed. That `write` is a plain save, and is refused if the file differs, is only tested.
-- A plain save never replaces contents in which a comment was found. Finding comments is only tested.
+- Every change counts as unwritten until the table has been saved, or printed by a write if no file
+  was named.
+- At a terminal, the shell only quits with unwritten changes if you answer `Quit anyway?` with `y` or
+  `yes`, in either case, or with Ctrl-D. Turning keys into that answer, and that a yes does quit, are
+  only tested. The proof doesn't cover a prompt that fails or is interrupted by a signal, which ends
+  the shell with no question. Ctrl-C should never do that, but today it can: see REVIEWS.md.
+- Unless a save is told to overwrite, it expects the file to hold what the shell last read or wrote,
+  even after a failed save, and it never replaces a file in which it found a comment. It's only
+  tested that comments are found, that a changed file is refused, and that no command but `overwrite`
+  skips these checks.
 - Once a piped line has been refused, no table is saved or printed by a write, unless that line's
   first word was `check`, `write` or `overwrite`. That other writes go ahead is only tested.
-- The terminal's check of a line passes every line that would run, and leaves the same table. Of the
-  lines that it passes, only `check`, `write` and `overwrite` can still be refused. Applying that
-  check to a whole paste is only tested.
+- At a terminal, each line is first tried on a copy of the table. That trial passes every line that
+  would run, and has the same effect on the copy. Of the lines that pass, only `check`, `write` and
+  `overwrite` can still be refused. Trying a whole paste before any of it runs is only tested.
 
 These are about calls that return, so they don't rule out a panic or a hang. What a text means is
 defined by `token_list` in src/syntax.stet, src/guard_grammar.stet and src/table_grammar.stet, and
