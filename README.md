@@ -151,9 +151,9 @@ refused line has no effect on a later write.
   skips these checks.
 - Once a piped line has been refused, no table is saved or printed by a write, unless that line's
   first word was `check`, `write` or `overwrite`. That other writes go ahead is only tested.
-- At a terminal, each line is first tried on a copy of the table. That trial passes every line that
-  would run, and has the same effect on the copy. Of the lines that pass, only `check`, `write` and
-  `overwrite` can still be refused. Trying a whole paste before any of it runs is only tested.
+- The line editor's trial of a line, on a copy of the table, passes every line that would run, and
+  has the same effect on the copy. Of the lines that pass, only `check`, `write` and `overwrite` can
+  still be refused. That the editor tries each line, and a whole paste, before it runs is only tested.
 
 These are about calls that return, so they don't rule out a panic or a hang. What a text means is
 defined by `token_list` in src/syntax.stet, src/guard_grammar.stet and src/table_grammar.stet, and
