@@ -60,3 +60,67 @@ It ended in these ways too, each after one unwritten change:
   `transition S3 -> S0 when lid` to `transition S3 -> S0`, `check` says ok, and S3 wakes on any word.
 - **A lone CR after a piped comment hides the next command.** `signal x 5 # new`, CR, `signal y 6`,
   LF, `write` saves the table without `y`, and exits with 0.
+
+## 2027-01-07, at 89d99db (the same code, where the last review didn't look)
+
+The Ctrl-C bug above hasn't been fixed, and wasn't tried again.
+
+### What was tried
+- About 250 sets of guards shaped like hardware: comparators, thresholds, equal buses, voters,
+  interrupt masks and parity, by `transition` and by `prefer`.
+- Ctrl-Z, `bg` and `fg`, a resize during the question, and Ctrl-C, Ctrl-D or a paste during a slow
+  command. Also history search, Tab's list, and 120 sessions of random keys, none of which crashed.
+- Pastes that stall for 12 s or have 200,000 lines, and long lines with and without the line editor.
+- Closed standard streams, a `tee` or `head` that ends early, a file size limit, `flock`, a FIFO, a
+  hard link, a file as its own input or output, and a piped guard with 300,000 operands.
+
+### Bug 1: a long line at a terminal is cut short, and the wrong guard is accepted and written
+**Input.** Make `keys.power` with `signal key0 0` to `signal key7 7`, the states `S0 active`,
+`S3 sleep` and `S5 off`, and `transition S0 -> S5`. At a terminal, run
+`tmp/main keys.power 2>&1 | tee log`, or `TERM=dumb tmp/main keys.power`. Paste the 6,103-character
+line that this prints, which wakes on the key codes 1 to 100. Then enter `step S3 100` and `write`.
+
+    def code(c): return " & ".join(f"{'' if c >> i & 1 else '!'}key{i}" for i in range(8))
+    print("transition S3 -> S0 when", " | ".join(code(c) for c in range(1, 101)))
+
+**Right answer.** `S3 -> S0` on 100, as it is when the line is piped, or pasted into the line editor.
+Or else the line is refused. Neither README.md nor NOTES.md limits a line's length.
+
+**What it did.** The whole line was echoed, and it answered `ok: …`, `stays in S3` and `written`. The
+file has only the line's first 4,095 characters. So S3 doesn't wake on the codes 68 to 100, and does
+on 0x83 and 0xc3. The line is only refused if what's left of it isn't a valid guard.
+
+It happened with the line editor too, in tmux, to a 5,025-character line that was pasted while the
+command before it was still running.
+
+### Bug 2: three `prefer` lines of about 440 characters take over eight minutes
+**Input.** Pipe in what this prints. Each guard says that a 16-bit reading is above a 16-bit limit,
+written from the low bit up, as a ripple comparator is.
+
+    def above(a, b):
+        g = f"{a}0 & !{b}0"
+        for i in range(1, 16): g = f"({g}) & ({a}{i} | !{b}{i}) | {a}{i} & !{b}{i}"
+        return g
+    for i in range(64): print(f"signal {'tabc'[i // 16]}{i % 16} {i}")
+    print("state A active\nstate Z off\ntransition A -> A")
+    for limit in "abc": print("prefer A -> Z when", above("t", limit))
+
+**Right answer.** All three are accepted in seconds. With just the operands swapped, as in
+`t1 & !a1 | (t1 | !a1) & (…)`, the same three take 0.6 s in all. README.md says that there's no time
+limit, but warns of a minute for a guard of "a few thousand characters".
+
+**What it did.** The first two took 19 s, and the third hadn't finished when it was stopped at 500 s.
+At a terminal Ctrl-C doesn't stop a command, and killing the shell loses unwritten changes.
+
+It doesn't need `prefer`. Take G as `above("t", "a") + " | " + above("b", "t")`, a reading that's out
+of range, in about 850 characters. A file with only the transitions `when G` and `when !(G)` takes
+48 s to open.
+
+### Known gaps that could hurt a user, for the owner to decide
+- **A paste isn't all-or-nothing while a command is running,** even on a terminal that brackets
+  pastes. In tmux, during a slow `prefer`, a paste of a removal, a misspelled replacement and `write`
+  ran the removal, and stopped at the replacement. At an idle prompt, none of it ran.
+- **The rest of a paste is dropped after `quit`,** with no remark, even if the answer is no.
+- **`write` parts a file from its hard links.** Its other names keep the old table, with no remark.
+- **Piping in a large table is slow,** as README.md says. The 20,000 states of test/large.sh take two
+  minutes that way, and 0.1 s from a file.
