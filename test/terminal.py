@@ -1,0 +1,116 @@
+#!/usr/bin/env python3
+# Runs the built program, $PROGRAM, on a pseudo-terminal. Unlike the simulated one, this has the
+# system's own line buffer and turns Ctrl-C into a signal. It runs in an empty folder.
+import fcntl
+import os
+import pty
+import select
+import signal
+import struct
+import termios
+import time
+from pathlib import Path
+
+TABLE = Path("t.power")
+LAMP = "signal button 0\nstate on active\nstate off off\ntransition on -> off when button\n"
+CTRL_C = "\x03"
+PATIENCE = 60  # seconds
+
+
+class Shell:
+    def __init__(self, table, term="xterm", command='exec "$PROGRAM" t.power'):
+        TABLE.write_text(table)
+        self.unread = b""
+        self.pid, self.terminal = pty.fork()
+        if self.pid == 0:
+            fcntl.ioctl(0, termios.TIOCSWINSZ, struct.pack("4H", 24, 80, 0, 0))
+            signal.signal(signal.SIGINT, signal.SIG_DFL)
+            signal.signal(signal.SIGPIPE, signal.SIG_DFL)
+            os.execve("/bin/sh", ["sh", "-c", command], {**os.environ, "TERM": term})
+        os.set_blocking(self.terminal, False)
+
+    def __enter__(self):
+        self.expect("power> ")
+        return self
+
+    def __exit__(self, *_):
+        os.killpg(self.pid, signal.SIGKILL)
+        os.waitpid(self.pid, 0)
+        os.close(self.terminal)
+
+    def read(self, wait, size=65536):
+        if select.select([self.terminal], [], [], wait)[0]:
+            try:
+                self.unread += os.read(self.terminal, size)
+            except BlockingIOError:
+                pass  # Ctrl-C has just discarded the output.
+            except OSError:
+                raise AssertionError(f"the shell ended after {self.unread[-200:]}") from None
+
+    def type(self, keys):
+        rest = keys.encode()
+        deadline = time.monotonic() + PATIENCE
+        while rest:
+            try:
+                rest = rest[os.write(self.terminal, rest):]
+            except BlockingIOError:
+                assert time.monotonic() < deadline, "the shell has stopped reading"
+                self.read(0.001)
+
+    def expect(self, text):
+        """Waits for the text, and forgets all the output up to its end."""
+        deadline = time.monotonic() + PATIENCE
+        while text.encode() not in self.unread:
+            assert time.monotonic() < deadline, f"expected {text!r} after {self.unread[-300:]}"
+            self.read(0.05)
+        self.unread = self.unread.partition(text.encode())[2]
+
+    def write_despite_lost_keys(self, line):
+        """Ctrl-C may discard keys and output, so this repeats `write` until the file has the line."""
+        deadline = time.monotonic() + PATIENCE
+        while line not in TABLE.read_text():
+            assert time.monotonic() < deadline, f"{line!r} wasn't written"
+            self.type("write\r")
+            pause = time.monotonic() + 0.2
+            while time.monotonic() < pause:
+                self.read(0.05)
+
+
+def bracketed(text):
+    return f"\x1b[200~{text}\x1b[201~"
+
+
+def ctrl_c_while_a_slow_link_prints_a_paste():
+    with Shell(LAMP) as shell:
+        shell.type("signal x 5\r")
+        shell.expect("ok: ")
+        shell.expect("power> ")
+        shell.type(bracketed("\r".join(f"state Q{n} sleep" for n in range(1000))))
+        shell.expect("Q999")
+        shell.type("\r")
+        for tick in range(100):  # This reads 11,520 bytes a second.
+            time.sleep(0.01)
+            shell.read(0, 115)
+            if tick == 30:
+                shell.type(CTRL_C)
+        shell.expect("no wake path from Q0, Q1, Q2, Q3, Q4, Q5 and 994 more")
+        shell.expect("power> ")
+        shell.type("step on x\r")
+        shell.expect("0x20 (x): stays in on")
+        shell.type("quit\r")
+        shell.expect("Quit anyway?")
+
+
+def a_burst_of_ctrl_c(**how):
+    with Shell(LAMP, **how) as shell:
+        shell.type("signal x 5\r")
+        shell.expect("ok: ")
+        for _ in range(300):
+            shell.type(CTRL_C)
+            shell.read(0)
+            time.sleep(0.0001)
+        shell.write_despite_lost_keys("signal x 5")
+
+
+ctrl_c_while_a_slow_link_prints_a_paste()
+a_burst_of_ctrl_c()
