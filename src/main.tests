@@ -1007,6 +1007,42 @@ test "Ctrl-C outside the line editor doesn't drop changes" with scenarios {
   })
 }
 
+type Activity = changing | waiting | typing | being_asked
+
+// Each activity ends with Ctrl-C as a signal, whether or not the terminal would make it one then.
+test "wherever Ctrl-C comes, the shell stays open with all of its changes" (
+  activities: List<Activity>,
+  has_editor: Bool,
+) with scenarios {
+  with_tool(() => {
+    write_file("t", lamp)
+    shell = start_command(if has_editor { "t" } else { "TERM=dumb t" }, has_terminal: true)
+    press(shell, "transition off -> on\rpath off\r", "already there")
+
+    var states = "state off off\n"
+    for number, activity in activities {
+      (keys_before, keys_after) = match activity {
+        :changing => ("state z{number} off\r", "")
+        :waiting => ("", "")
+        :typing => ("# a remark", "\r")
+        :being_asked => ("quit\r", "n\r")
+      }
+
+      if activity is :changing { states.add("state z{number} off\n") }
+      shell.type_text(keys_before)
+      expect shell.wait_for_exit(1s) is none
+      shell.signal(:int)
+      expect shell.wait_for_exit(10s) is none
+      shell.type_text(keys_after)
+    }
+
+    shell.type_text("write\rquit\r")
+    expect shell.wait_for_exit(1s) == 0
+    expect read_file("t")
+      == header + lamp.replace("state off off\n", states) + "transition off -> on\n"
+  })
+}
+
 test "a removal is an unwritten change" with scenarios {
   with_tool(() => {
     shell = start_at_terminal()
