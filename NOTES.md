@@ -79,3 +79,4 @@
   completion or history, and runs a paste a line at a time. Quitting still asks, on standard error.
 - If standard output can't be written, piped input stops there. At a terminal the shell stays open.
 - At a terminal, Ctrl-C drops the line that's being typed. It doesn't stop a command or the shell.
+- With the line editor, SIGTERM, SIGHUP and Ctrl-\\ give a running command up to five seconds to end.

@@ -143,8 +143,8 @@ refused line has no effect on a later write.
   was named.
 - At a terminal, the shell only quits with unwritten changes if you answer `Quit anyway?` with `y` or
   `yes`, in either case, or with Ctrl-D. Turning keys into that answer, and that a yes does quit, are
-  only tested. The proof doesn't cover a prompt that fails or is interrupted by a signal, which ends
-  the shell with no question. Ctrl-C should never do that, but today it can: see REVIEWS.md.
+  only tested. The proof doesn't cover a terminal that can't be read, or a signal such as SIGTERM,
+  which end the shell with no question. That Ctrl-C never ends it is only tested.
 - Unless a save is told to overwrite, it expects the file to hold what the shell last read or wrote,
   even after a failed save, and it never replaces a file in which it found a comment. It's only
   tested that comments are found, that a changed file is refused, and that no command but `overwrite`

@@ -1,8 +1,9 @@
 // The shell at a terminal, with completion, history and a check of each line before it's entered.
 import io
 import screen_io { ScreenIo }
+import sockets
 import system
-import terminal
+import terminal { PromptIo }
 import extra/prompt
 import extra/term_ui { Validation }
 import ./completion { complete }
@@ -12,6 +13,20 @@ import ./syntax { Mistake }
 const entry_label = "power> "
 
 pub fn run(edit shell: Shell) {
+  claim if succeeds and shell.has_unwritten_changes { last agrees_to_leave returned true }
+
+  // Ctrl-C is only a key while a line is being edited. At any other time it's a signal, for which
+  // `terminal.prompt` would end the program even if it's ignored further out. So there's one prompt
+  // for the whole session, and the signal is ignored inside it.
+  terminal.prompt(screen => {
+    sockets.ignore_signals([:int], () => converse(edit shell, screen))
+  }) catch terminal.NoTerminal(_) {
+    sockets.ignore_signals([:int], () => converse(edit shell, none))
+  }
+}
+
+// There's no screen at a terminal that the editor can't draw on, such as one with TERM=dumb.
+fn converse(edit shell: Shell, screen: PromptIo?) {
   // It doesn't end with unwritten changes unless that was agreed to, or the terminal can't be read.
   claim if shell.has_unwritten_changes {
     if succeeds {
@@ -27,29 +42,27 @@ pub fn run(edit shell: Shell) {
   var input = prompt.Input.new(entry_label, [])
   input.show_suggestions = true
   loop {
-    match read_entry(edit input, shell) {
+    match read_entry(screen, edit input, shell) {
       :text(entry) => {
         run_entry(edit shell, entry)
-        if shell.take_quit_request() and may_leave(shell) { return }
+        if shell.take_quit_request() and may_leave(screen, shell) { return }
       }
       :interrupted => {}
-      :eof => if may_leave(shell) { return }
+      :eof => if may_leave(screen, shell) { return }
     }
   }
 }
 
-fn read_entry(edit input: prompt.Input, shell: Shell) -> prompt.LineResult {
-  terminal.prompt(screen => with ScreenIo = screen {
+fn read_entry(screen: PromptIo?, edit input: prompt.Input, shell: Shell) -> prompt.LineResult {
+  editor_screen = screen else return read_plain_line(entry_label)
+  with ScreenIo = editor_screen {
     input.read(
       complete: before => complete(shell.power, before),
       validate: (before, after) => validate(shell, "{before}{after}"),
     )
-  }) catch terminal.NoTerminal(_) {
-    read_plain_line(entry_label)
   }
 }
 
-// For a terminal that the editor can't draw on, such as one with TERM=dumb.
 fn read_plain_line(label: Str) -> prompt.LineResult {
   _ = Stderr.write(label)
   line = io.read_stdin_line(system.no_limit) else {
@@ -88,11 +101,13 @@ fn run_entry(edit shell: Shell, entry: Str) {
   }
 }
 
-fn may_leave(shell: Shell) -> Bool { not shell.has_unwritten_changes or agrees_to_leave() }
+fn may_leave(screen: PromptIo?, shell: Shell) -> Bool {
+  not shell.has_unwritten_changes or agrees_to_leave(screen)
+}
 
 // This isn't `prompt.confirm`, which can't tell Ctrl-C from the end of the input. Ctrl-C mustn't
 // throw work away, but once the terminal has closed there's nobody left to ask.
-fn agrees_to_leave() -> Bool {
+fn agrees_to_leave(screen: PromptIo?) -> Bool {
   // Only a typed y or yes agrees, or the end of the input.
   claim if succeeds and result {
     last read_reply returned :eof
@@ -100,18 +115,15 @@ fn agrees_to_leave() -> Bool {
         and (typed.trim().equals_no_case_ascii("y") or typed.trim().equals_no_case_ascii("yes"))
   }
 
-  match read_reply("The latest changes haven't been written. Quit anyway? [y/N] ") {
+  match read_reply(screen, "The latest changes haven't been written. Quit anyway? [y/N] ") {
     :text(answer) => answer.trim().lower_ascii() is "y" | "yes"
     :interrupted => false
     :eof => true
   }
 }
 
-fn read_reply(label: Str) -> prompt.LineResult {
+fn read_reply(screen: PromptIo?, label: Str) -> prompt.LineResult {
+  editor_screen = screen else return read_plain_line(label)
   var question = prompt.Input.new(label, [])
-  terminal.prompt(screen => with ScreenIo = screen {
-    question.read()
-  }) catch terminal.NoTerminal(_) {
-    read_plain_line(label)
-  }
+  with ScreenIo = editor_screen { question.read() }
 }

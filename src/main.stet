@@ -2,7 +2,6 @@
 import cli
 import file_changes
 import io
-import sockets
 import ./destination { Destination }
 import ./edits { BadLine }
 import ./interactive
@@ -62,9 +61,7 @@ fn run(edit shell: Shell) -> u8 {
   }
 
   if not Terminal.is_terminal(:input) { return run_piped_lines(edit shell) }
-
-  // Outside the line editor, Ctrl-C is a signal, which would throw unwritten changes away.
-  sockets.ignore_signals([:int], () => interactive.run(edit shell))
+  interactive.run(edit shell)
   0
 }
 

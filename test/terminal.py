@@ -16,6 +16,10 @@ LAMP = "signal button 0\nstate on active\nstate off off\ntransition on -> off wh
 CTRL_C = "\x03"
 PATIENCE = 60  # seconds
 
+# Two ways to be at a terminal without the line editor.
+DUMB = {"term": "dumb"}
+TEE = {"command": 'trap : INT; "$PROGRAM" t.power 2>&1 | tee log'}
+
 
 class Shell:
     def __init__(self, table, term="xterm", command='exec "$PROGRAM" t.power'):
@@ -114,3 +118,5 @@ def a_burst_of_ctrl_c(**how):
 
 ctrl_c_while_a_slow_link_prints_a_paste()
 a_burst_of_ctrl_c()
+for how in DUMB, TEE:
+    a_burst_of_ctrl_c(**how)
