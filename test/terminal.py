@@ -116,7 +116,52 @@ def a_burst_of_ctrl_c(**how):
         shell.write_despite_lost_keys("signal x 5")
 
 
+def key_code(code):
+    return " & ".join(f"{'' if code >> bit & 1 else '!'}key{bit}" for bit in range(8))
+
+
+KEYS = "".join(f"signal key{bit} {bit}\n" for bit in range(8))
+KEYS += "state S0 active\nstate S3 sleep\nstate S5 off\ntransition S0 -> S5\n"
+
+# This has 6,103 characters, and its first 4,095 are a valid line too.
+WAKE_ON_KEYS = "transition S3 -> S0 when " + " | ".join(key_code(code) for code in range(1, 101))
+CUT_SHORT = "the terminal may have cut this line short"
+
+
+def a_long_line_without_the_editor(**how):
+    with Shell(KEYS, **how) as shell:
+        shell.type(WAKE_ON_KEYS + "\rstep S3 1\r")
+        shell.expect(CUT_SHORT)
+        shell.expect("0x1 (key0): stays in S3")
+
+
+def a_long_line_while_a_command_is_running(paste):
+    # `show` can't finish until its output is read, which is more than the terminal holds.
+    with Shell(KEYS + "".join(f"state off{n} off\n" for n in range(20000))) as shell:
+        shell.type("show\r")
+        shell.expect("signal key0")
+        shell.type(paste)
+        time.sleep(0.5)
+        shell.expect("off19999")
+        shell.expect("power> ")
+        shell.type("\r")
+        shell.expect(CUT_SHORT)
+        shell.type(CTRL_C + "step S3 1\r")
+        shell.expect("0x1 (key0): stays in S3")
+
+
+def a_long_line_at_the_idle_editor():
+    with Shell(KEYS) as shell:
+        shell.type(bracketed(WAKE_ON_KEYS) + "\r")
+        shell.expect("ok: ")
+        shell.write_despite_lost_keys(WAKE_ON_KEYS + "\n")
+
+
 ctrl_c_while_a_slow_link_prints_a_paste()
 a_burst_of_ctrl_c()
 for how in DUMB, TEE:
     a_burst_of_ctrl_c(**how)
+    a_long_line_without_the_editor(**how)
+for paste in WAKE_ON_KEYS + "\r", WAKE_ON_KEYS, bracketed(WAKE_ON_KEYS):
+    a_long_line_while_a_command_is_running(paste)
+a_long_line_at_the_idle_editor()
