@@ -150,6 +150,16 @@ def a_long_line_while_a_command_is_running(paste):
         shell.expect("0x1 (key0): stays in S3")
 
 
+def ctrl_c_while_a_line_is_being_read():
+    with Shell(LAMP, **DUMB) as shell:
+        for attempt in range(50):
+            shell.type("transition off -> on".ljust(4000) + "when button\r")
+            time.sleep(attempt / 20000)
+            shell.type(CTRL_C + "\rstep off\rremove transition off -> on\rpath off\r")
+            shell.expect("0x0 (no signals): stays in off")
+            shell.expect("already there")
+
+
 def a_long_line_at_the_idle_editor():
     with Shell(KEYS) as shell:
         shell.type(bracketed(WAKE_ON_KEYS) + "\r")
@@ -165,3 +175,4 @@ for how in DUMB, TEE:
 for paste in WAKE_ON_KEYS + "\r", WAKE_ON_KEYS, bracketed(WAKE_ON_KEYS):
     a_long_line_while_a_command_is_running(paste)
 a_long_line_at_the_idle_editor()
+ctrl_c_while_a_line_is_being_read()
