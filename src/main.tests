@@ -1007,6 +1007,40 @@ test "Ctrl-C outside the line editor doesn't drop changes" with scenarios {
   })
 }
 
+// Linux keeps this much of a line that nothing is reading key by key. The simulated terminal keeps
+// it all, so these tests cut the line themselves.
+const bytes_kept = 4095
+
+type Excess = Int where -2 <= it <= 3000
+type Arrival = without_editor | before_the_first_prompt | during_a_command
+
+test "a line that's typed near the terminal's limit runs whole, or is refused" (
+  excess: Excess,
+  arrival: Arrival,
+) with scenarios {
+  // Most of this line's beginnings would be accepted, with another meaning.
+  line = "transition off -> on".pad_end(bytes_kept + excess - "when button".size) + "when button"
+  with_tool(() => {
+    write_file("t", lamp)
+    command = if arrival is :without_editor { "TERM=dumb t" } else { "t" }
+    shell = start_command(command, has_terminal: true)
+    if arrival is :during_a_command {
+      press(shell, "", "power>")
+      shell.type_text("check\r")
+    }
+
+    shell.type_text("{line.first_bytes(bytes_kept)}\r")
+    expect shell.wait_for_exit(10m) is none
+    expect screen(shell).contains("the terminal may have cut this line short") == (excess >= 0)
+
+    if arrival is not :without_editor { shell.type_text("\u{3}") }
+    shell.type_text("write\rwrite\rquit\r")
+    expect shell.wait_for_exit(10m) == 0
+    added = if excess < 0 { "transition off -> on when button\n" } else { "" }
+    expect read_file("t") == header + lamp + added
+  })
+}
+
 type Activity = changing | waiting | typing | being_asked
 
 // Each activity ends with Ctrl-C as a signal, whether or not the terminal would make it one then.
