@@ -5,6 +5,10 @@
   `hot & lid`? Narrowing that one would leave a guard that can never hold, against rule 6. For now
   the line is refused and names that transition, which can be removed first. It could be dropped
   instead, but a slip in the guard would then lose a transition.
+- Is it enough to refuse a long line by its length, for rule 20? If Linux has cut a line, and Backspace
+  or Ctrl-W then brings it under 4,095 bytes before the shell reads it, nothing shows that it was cut.
+  Only reading keys at every terminal, and during commands too, would close that gap. The shell would
+  then have to do its own echo and erasing, and Ctrl-S, Ctrl-Z and Ctrl-\\ would stop working there.
 
 ## Rules that must always hold
 1. In a written table, every sleep state has a path back to an active state that avoids off.
@@ -30,6 +34,7 @@
 17. A hold always names a declared state and signal.
 18. After a `prefer` is accepted, FROM takes the new transition whenever GUARD is true there.
 19. Whenever that GUARD is false, and in every other state, the device goes where it went before.
+20. No line runs with part of it missing.
 
 ## Other rules
 - A finished table has at least one active state and one off state. It may have several of each, and
@@ -80,3 +85,5 @@
 - If standard output can't be written, piped input stops there. At a terminal the shell stays open.
 - At a terminal, Ctrl-C drops the line that's being typed. It doesn't stop a command or the shell.
 - With the line editor, SIGTERM, SIGHUP and Ctrl-\\ give a running command up to five seconds to end.
+- In the editor, a line that may have been cut shows as `<cut short>` and whatever followed the cut,
+  and stays there like any refused line. As the answer to `Quit anyway?`, such a line counts as no.

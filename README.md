@@ -99,6 +99,10 @@ doesn't count, so a script can check an unfinished table, finish it and write it
 refused line has no effect on a later write.
 
 ## Limits
+- A terminal may cut a line short, so there a line of over 4,094 bytes is refused, unless it's typed
+  or pasted while the line editor is waiting at its prompt. Pipes and files take any length. If
+  you've pasted a longer line anywhere else, drop it with Ctrl-C. Don't erase just its end, since the
+  shell can't then tell that it was cut.
 - There's no draft file. Unwritten changes are lost if the terminal closes or the shell is killed,
   and an unfinished table can't be written.
 - Comparing guards with each other or with holds has no time limit, and at a terminal Ctrl-C doesn't

@@ -2,11 +2,11 @@
 import io
 import screen_io { ScreenIo }
 import sockets
-import system
-import terminal { PromptIo }
+import terminal
 import extra/prompt
 import extra/term_ui { Validation }
 import ./completion { complete }
+import ./keyboard { Keyboard, Replay, TypedAhead, refuse_if_cut, typed_ahead }
 import ./shell { Shell, rehearse }
 import ./syntax { Mistake }
 
@@ -19,14 +19,13 @@ pub fn run(edit shell: Shell) {
   // `terminal.prompt` would end the program even if it's ignored further out. So there's one prompt
   // for the whole session, and the signal is ignored inside it.
   terminal.prompt(screen => {
-    sockets.ignore_signals([:int], () => converse(edit shell, screen))
+    sockets.ignore_signals([:int], () => converse(edit shell, Keyboard.new(screen)))
   }) catch terminal.NoTerminal(_) {
-    sockets.ignore_signals([:int], () => converse(edit shell, none))
+    sockets.ignore_signals([:int], () => converse(edit shell, Keyboard.new(none)))
   }
 }
 
-// There's no screen at a terminal that the editor can't draw on, such as one with TERM=dumb.
-fn converse(edit shell: Shell, screen: PromptIo?) {
+fn converse(edit shell: Shell, take keyboard: Keyboard) {
   // It doesn't end with unwritten changes unless that was agreed to, or the terminal can't be read.
   claim if shell.has_unwritten_changes {
     if succeeds {
@@ -42,35 +41,29 @@ fn converse(edit shell: Shell, screen: PromptIo?) {
   var input = prompt.Input.new(entry_label, [])
   input.show_suggestions = true
   loop {
-    match read_entry(screen, edit input, shell) {
+    match read_entry(edit keyboard, edit input, shell) {
       :text(entry) => {
         run_entry(edit shell, entry)
-        if shell.take_quit_request() and may_leave(screen, shell) { return }
+        if shell.take_quit_request() and may_leave(edit keyboard, shell) { return }
       }
       :interrupted => {}
-      :eof => if may_leave(screen, shell) { return }
+      :eof => if may_leave(edit keyboard, shell) { return }
     }
   }
 }
 
-fn read_entry(screen: PromptIo?, edit input: prompt.Input, shell: Shell) -> prompt.LineResult {
-  editor_screen = screen else return read_plain_line(entry_label)
-  with ScreenIo = editor_screen {
+fn read_entry(
+  edit keyboard: Keyboard,
+  edit input: prompt.Input,
+  shell: Shell,
+) -> prompt.LineResult {
+  screen = keyboard.screen else return keyboard.read_plain_line(entry_label)
+  with ScreenIo = screen, TypedAhead = typed_ahead(), ScreenIo = Replay {} {
     input.read(
       complete: before => complete(shell.power, before),
       validate: (before, after) => validate(shell, "{before}{after}"),
     )
   }
-}
-
-fn read_plain_line(label: Str) -> prompt.LineResult {
-  _ = Stderr.write(label)
-  line = io.read_stdin_line(system.no_limit) else {
-    io.print_error("")
-    return :eof
-  }
-
-  :text(line.utf8_lossy())
 }
 
 // A line that would be refused stays in the editor, to be corrected. An entry has several lines if
@@ -79,7 +72,10 @@ fn validate(shell: Shell, entry: Str) -> Validation {
   var power = copy shell.power
   lines = entry.lines()
   for index, line in lines {
-    rehearse(edit power, line) catch mistake {
+    {
+      refuse_if_cut(line)
+      rehearse(edit power, line)
+    } catch mistake {
       place = if lines.size > 1 { "line {index + 1}: " } else { "" }
       return :invalid("{place}{mistake.message}")
     }
@@ -90,7 +86,10 @@ fn validate(shell: Shell, entry: Str) -> Validation {
 
 fn run_entry(edit shell: Shell, entry: Str) {
   for line in entry.lines() {
-    shell.run(line) catch failure {
+    {
+      refuse_if_cut(line)
+      shell.run(line)
+    } catch failure {
       io.print_error(match failure {
         Mistake(mistake) => "error: {mistake.message}"
         io.Error(lost_output) => "error: {lost_output}"
@@ -101,13 +100,13 @@ fn run_entry(edit shell: Shell, entry: Str) {
   }
 }
 
-fn may_leave(screen: PromptIo?, shell: Shell) -> Bool {
-  not shell.has_unwritten_changes or agrees_to_leave(screen)
+fn may_leave(edit keyboard: Keyboard, shell: Shell) -> Bool {
+  not shell.has_unwritten_changes or agrees_to_leave(edit keyboard)
 }
 
 // This isn't `prompt.confirm`, which can't tell Ctrl-C from the end of the input. Ctrl-C mustn't
 // throw work away, but once the terminal has closed there's nobody left to ask.
-fn agrees_to_leave(screen: PromptIo?) -> Bool {
+fn agrees_to_leave(edit keyboard: Keyboard) -> Bool {
   // Only a typed y or yes agrees, or the end of the input.
   claim if succeeds and result {
     last read_reply returned :eof
@@ -115,15 +114,15 @@ fn agrees_to_leave(screen: PromptIo?) -> Bool {
         and (typed.trim().equals_no_case_ascii("y") or typed.trim().equals_no_case_ascii("yes"))
   }
 
-  match read_reply(screen, "The latest changes haven't been written. Quit anyway? [y/N] ") {
+  match read_reply(edit keyboard, "The latest changes haven't been written. Quit anyway? [y/N] ") {
     :text(answer) => answer.trim().lower_ascii() is "y" | "yes"
     :interrupted => false
     :eof => true
   }
 }
 
-fn read_reply(screen: PromptIo?, label: Str) -> prompt.LineResult {
-  editor_screen = screen else return read_plain_line(label)
+fn read_reply(edit keyboard: Keyboard, label: Str) -> prompt.LineResult {
+  screen = keyboard.screen else return keyboard.read_plain_line(label)
   var question = prompt.Input.new(label, [])
-  with ScreenIo = editor_screen { question.read() }
+  with ScreenIo = screen, TypedAhead = typed_ahead(), ScreenIo = Replay {} { question.read() }
 }

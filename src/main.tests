@@ -1,4 +1,5 @@
 // These tests run the real main on a simulated machine.
+import sim
 import extra/tui
 import server/scenarios {
   CommandResult, HostProcess, becomes_true, check_all_or_nothing, check_concurrent, main_host,
@@ -1018,6 +1019,9 @@ test "a line that's typed near the terminal's limit runs whole, or is refused" (
   excess: Excess,
   arrival: Arrival,
 ) with scenarios {
+  // The shell tells keys that were typed ahead by their being read at once, as on a real terminal.
+  sim.set_max_delay(0ms)
+
   // Most of this line's beginnings would be accepted, with another meaning.
   line = "transition off -> on".pad_end(bytes_kept + excess - "when button".size) + "when button"
   with_tool(() => {
