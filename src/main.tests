@@ -979,13 +979,29 @@ test "a terminal that can't edit a line still asks before dropping changes" with
   })
 }
 
-// The line editor doesn't let a wrong line run at all, so this needs a terminal without it.
-test "at a terminal, a refused line doesn't stop a later write" with scenarios {
+const repeat_refusal = "error: not written, as a line was refused; repeat to write anyway\n"
+
+test "without the editor, a paste that mistypes a change is only saved if the write is repeated"
+    with scenarios {
   with_tool(() => {
-    write_file("t", lamp)
+    write_file("t", laptop)
     shell = start_command("TERM=dumb t", has_terminal: true)
-    press(shell, "singal lid 1\r", `error: there's no command "singal"`)
-    shell.type_text("transition off -> on\rwrite\rquit\r")
+    paste = "remove transition S0 -> S3\rtransition S0 -> S3 when !ldi & !btn\rwrite\r"
+    press(shell, paste, repeat_refusal)
+    press(shell, "quit\r", "Quit anyway?")
+    expect read_file("t") == laptop
+
+    shell.type_text("n\rtransition S0 -> S3 when !lid & !btn\rwrite\rquit\r")
+    expect shell.wait_for_exit(1s) == 0
+    expect read_file("t") is some(text) and text.ends_with("!btn\ntransition S3 -> S0 when lid\n")
+  })
+}
+
+test "in the editor, a refused line doesn't stop a later write" with scenarios {
+  with_tool(() => {
+    shell = start_at_terminal()
+    press(shell, "singal lid 1\r", `there's no command "singal"`)
+    shell.type_text("\u{3}transition off -> on\rwrite\rquit\r")
     expect shell.wait_for_exit(1s) == 0
     expect read_file("t") == header + lamp + "transition off -> on\n"
   })
