@@ -997,6 +997,41 @@ test "without the editor, a paste that mistypes a change is only saved if the wr
   })
 }
 
+// In this script, none is a `write` with too many spaces after it.
+test "without the editor, just the first write after a refused line is held back" (
+  script: List<ScriptLine?>,
+) with scenarios {
+  var has_nap = false, is_held_back = false, keys = "", tables = "", held_back = List<Bool>()
+  for line in script {
+    is_write = line is some(:write | :overwrite)
+    is_accepted = match line {
+      some(:add_nap) => not replace(edit has_nap, true)
+      some(:remove_nap) => replace(edit has_nap, false)
+      some(:check) => not has_nap
+      some(:write | :overwrite) => not is_held_back and not has_nap
+      some(:blank | :comment) => true
+      else => false
+    }
+
+    keys.add((line?.text else "write".pad_end(bytes_kept)) + "\r")
+    if is_accepted and is_write { tables.add(lamp) }
+    if not is_accepted { held_back.push(is_write and is_held_back) }
+    if is_write { is_held_back = false }
+    if not is_accepted and (line?.stops_writes_if_refused else true) { is_held_back = true }
+  }
+
+  with_tool(() => {
+    shell = start_command("TERM=dumb", has_piped_output: true, has_terminal: true)
+    shell.type_text(lamp.replace("\n", "\r") + keys + "quit\ry\r")
+    expect shell.wait_for_exit(1h) == 0
+    expect shell.stdout().replace(all_well, "") == tables
+
+    remarks = shell.terminal_output().replace("\r", "").replace("power> ", "")
+    errors = remarks.lines().filter(line => line.starts_with("error: "))
+    expect errors.map(line => "{line}\n" == repeat_refusal) == held_back
+  })
+}
+
 test "in the editor, a refused line doesn't stop a later write" with scenarios {
   with_tool(() => {
     shell = start_at_terminal()
