@@ -35,6 +35,7 @@
 18. After a `prefer` is accepted, FROM takes the new transition whenever GUARD is true there.
 19. Whenever that GUARD is false, and in every other state, the device goes where it went before.
 20. No line runs with part of it missing.
+21. At a terminal without the line editor, the first write after a refused change saves nothing.
 
 ## Other rules
 - A finished table has at least one active state and one off state. It may have several of each, and
@@ -77,6 +78,7 @@
   refused write name them all.
 - A refused line's first word ends at a space or punctuation, and case matters. So `write!` doesn't
   stop later piped writes, but `write_all` and `Write` do.
+- A mistyped write, such as `write it`, isn't the one that rule 21 refuses. The next real one is.
 - A guard is written with `&`, `|` and only the parentheses that it needs, however it was typed.
 - At a terminal, none of a paste runs until all of its changes would be accepted. Quitting with
   unwritten changes asks first. Spaces around the answer are ignored, and Ctrl-D there counts as yes.

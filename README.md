@@ -86,8 +86,8 @@ path can't go through off. The written table is the commands that would build it
 
 The written table has no comments, so `write` is refused while the file has any but the program's own
 `# Written by…` line. Comments that are typed or piped don't count. If a write has several reasons to
-be refused, it gives the first of these: an earlier refused line in piped input, an unfinished table,
-a file that has changed since it was read, comments.
+be refused, it gives the first of these: an earlier refused line, an unfinished table, a file that has
+changed since it was read, comments.
 
 Commands can be piped in too, as in `echo check | tmp/main laptop.power`. Answers go to standard
 output and remarks to standard error. The exit code is 1 if a piped line was refused or `check`
@@ -95,8 +95,12 @@ found a problem, and 2 if the file can't be read as a table or a piped line's ou
 
 Piped lines go on after one is refused, but every later `write` and `overwrite` is refused too, so
 that a half-made edit isn't saved. A refused line whose first word is `check`, `write` or `overwrite`
-doesn't count, so a script can check an unfinished table, finish it and write it. At a terminal, a
-refused line has no effect on a later write.
+doesn't count, so a script can check an unfinished table, finish it and write it.
+
+At a terminal without the line editor, as with `TERM=dumb` or `2>&1 | tee log`, a paste runs a line at
+a time too. There only the first `write` or `overwrite` after a refused line is refused, and you can
+repeat it to write anyway. The same lines count as in a pipe, and so does one that's too long. In the
+editor, a refused line has no effect on a later write.
 
 ## Limits
 - A terminal may cut a line short, so there a line of over 4,094 bytes is refused, unless it's typed
@@ -155,6 +159,9 @@ refused line has no effect on a later write.
   skips these checks.
 - Once a piped line has been refused, no table is saved or printed by a write, unless that line's
   first word was `check`, `write` or `overwrite`. That other writes go ahead is only tested.
+- Without the editor, a command that's refused at a terminal is noted, with those same exceptions.
+  Nothing is then saved or printed by a write until a `write` or `overwrite` has been refused. That
+  a line that's too long counts, and that the repeated write goes ahead, are only tested.
 - The line editor's trial of a line, on a copy of the table, passes every line that would run, and
   has the same effect on the copy. Of the lines that pass, only `check`, `write` and `overwrite` can
   still be refused. That the editor tries each line, and a whole paste, before it runs is only tested.
@@ -173,6 +180,8 @@ the longer proofs about it are in src/proofs/. Which bit of a word a number stan
   end of piped input.
 - That the paths that `path` prints are real and shortest, how `step` reads its word and which holds
   it reports, completion and the line editor.
+- That a line that the terminal may have cut is refused. This and Ctrl-C are also tried on a real
+  pseudo-terminal, by test/terminal.py.
 - Opening the file, and that a write goes to it, is all or nothing through a crash, and doesn't
   replace someone else's change.
 - That the program doesn't panic or hang. A table of 20,000 states is read and checked in under a

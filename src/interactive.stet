@@ -8,7 +8,7 @@ import extra/term_ui { Validation }
 import ./completion { complete }
 import ./keyboard { Keyboard, Replay, TypedAhead, refuse_if_cut, typed_ahead }
 import ./shell { Shell, rehearse }
-import ./syntax { Mistake }
+import ./syntax { Mistake, token_list }
 
 const entry_label = "power> "
 
@@ -43,7 +43,7 @@ fn converse(edit shell: Shell, take keyboard: Keyboard) {
   loop {
     match read_entry(edit keyboard, edit input, shell) {
       :text(entry) => {
-        run_entry(edit shell, entry)
+        run_entry(edit shell, entry, has_editor: keyboard.screen is not none)
         if shell.take_quit_request() and may_leave(edit keyboard, shell) { return }
       }
       :interrupted => {}
@@ -84,19 +84,32 @@ fn validate(shell: Shell, entry: Str) -> Validation {
   :valid
 }
 
-fn run_entry(edit shell: Shell, entry: Str) {
+fn run_entry(edit shell: Shell, entry: Str, has_editor: Bool) {
   for line in entry.lines() {
-    {
-      refuse_if_cut(line)
-      shell.run(line)
-    } catch failure {
-      io.print_error(match failure {
-        Mistake(mistake) => "error: {mistake.message}"
-        io.Error(lost_output) => "error: {lost_output}"
-      })
-    }
-
+    run_line(edit shell, line, has_editor)
     if shell.wants_to_quit { return }
+  }
+}
+
+fn run_line(edit shell: Shell, line: Str, has_editor: Bool) {
+  // Without the editor, nothing has tried a paste before it runs, so a refusal stops the next
+  // write.
+  claim if not has_editor and (Shell.run failed Mistake) {
+    shell.refused_line is not none
+      or token_list(line.bytes).first() is some("check" | "write" | "overwrite")
+  }
+
+  {
+    refuse_if_cut(line)
+    shell.run(line)
+  } catch failure {
+    match failure {
+      Mistake(mistake) => {
+        io.print_error("error: {mistake.message}")
+        if not has_editor { shell.note_refusal(line, :typed) }
+      }
+      io.Error(lost_output) => io.print_error("error: {lost_output}")
+    }
   }
 }
 

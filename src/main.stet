@@ -33,13 +33,13 @@ fn run_piped_lines(edit shell: Shell) -> u8 {
 
   var input = io.stdin(), number = 0, exit_code: u8 = 0
   while not shell.wants_to_quit and input.read_line() is some(bytes) {
-    invariant shell.first_refused_line is not none or only_checks_and_writes_failed()
+    invariant shell.refused_line is some(:piped(_)) or only_checks_and_writes_failed()
 
     number += 1
     line = bytes.utf8_lossy()
     shell.run(line) catch Mistake(mistake) {
       io.print_error("error: line {number}: {mistake.message}")
-      shell.note_refusal(line, number)
+      shell.note_refusal(line, :piped(number))
       exit_code = 1
     }
   }

@@ -17,12 +17,15 @@ import ./table_text
 // How many stranded states or blocked transitions are named after a change. `check` names them all.
 const names_in_a_remark = 6
 
+// A piped line stops every later write. One that's typed without the line editor stops the next.
+pub type RefusedLine = piped(number: Int) | typed
+
 pub type Shell {
   pub readonly power: PowerTable,
   destination: Destination,
   pub readonly has_unwritten_changes: Bool = false,
   pub readonly wants_to_quit: Bool = false,
-  pub readonly first_refused_line: Int? = none,  // only set for piped input, by note_refusal
+  pub readonly refused_line: RefusedLine? = none,
 }
   // Every change counts as unwritten, and only a write that succeeded clears that.
   claim every method { @has_unwritten_changes or identical(@power, old @power) }
@@ -61,6 +64,13 @@ pub fn Shell.run(edit self, line: Str) {
 
   // Of the lines that pass their rehearsal, only a check or a write can still be refused.
   claim if fails Mistake and rehearsed(old @power, line) is not none { needs_finished_table(line) }
+
+  // Nothing is written while a refused line is noted, and only a refused write clears the note.
+  claim before Destination.write(_, _, _) { (old @refused_line) is none }
+  claim @refused_line == old @refused_line
+    or (fails
+      and old @refused_line == :typed
+      and token_list(line.bytes).first() is some("write" | "overwrite"))
 
   tokens = tokens_of(line)
   command = commands.parse(tokens) else return
@@ -117,11 +127,11 @@ fn needs_finished_table(line: Str) -> Bool {
   (commands.parse(tokens) catch _ { none }) is some(:check | :write(_))
 }
 
-// Stops every later write, since the rest of a script may rely on its refused line. Checks and
+// The rest of a script or a paste may rely on its refused line, and so mustn't be saved. Checks and
 // writes don't count, so that a script can try them before its table is finished.
-pub fn Shell.note_refusal(edit self, line: Str, number: Int) {
+pub fn Shell.note_refusal(edit self, line: Str, refused: RefusedLine) {
   if tokens_of(line).first() is some("check" | "write" | "overwrite") { return }
-  if @first_refused_line is none { @first_refused_line = number }
+  if @refused_line is not some(:piped(_)) { @refused_line = refused }
 }
 
 pub fn Shell.take_quit_request(edit self) -> Bool { replace(edit @wants_to_quit, false) }
@@ -140,8 +150,13 @@ pub fn Shell.report_status(self) {
 }
 
 fn Shell.write(edit self, should_overwrite: Bool) {
-  if @first_refused_line is some(number) {
-    fail Mistake { message: "not written, as line {number} was refused" }
+  match @refused_line {
+    some(:piped(number)) => fail Mistake { message: "not written, as line {number} was refused" }
+    some(:typed) => {
+      @refused_line = none
+      fail Mistake { message: "not written, as a line was refused; repeat to write anyway" }
+    }
+    none => {}
   }
 
   _ = require_finished(@power) catch mistake {
