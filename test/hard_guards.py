@@ -65,3 +65,42 @@ for is_swapped in False, True:
     word = int(re.search(r"overlaps A -> Z .*: both hold on (\w+)", done.stderr)[1], 16)
     assert word & 1 == 1 and word & 0xFFFF == (word >> 16 & 0xFFFF) + 1
     assert outcomes(done) == ["A -> Z", "stays in A"]
+
+PREFERRED = [
+    "(!s20 | s48) & (!s27 | s49) & (s19 | !s31)",
+    "(!s39 | !s57) & (!s34 | s17) & (s51 | s51)",
+    "(!s22 | s56) & (!s8 | !s35) & (!s63 | s12)",
+    "(s25 | !s34) & (s10 | !s12) & (!s12 | !s20)",
+    "(s7 | !s15) & (s7 | s44) & (!s46 | s26)",
+    "(!s46 | !s18) & (s41 | !s5) & (!s16 | s49)",
+    "(s9 | !s1) & (s2 | !s16) & (!s20 | s11)",
+    "(!s52 | s4) & (!s50 | !s9) & (!s4 | s15)",
+    "(!s10 | s33) & (s62 | !s56) & (!s46 | s1)",
+    "(!s21 | !s51) & (s31 | !s45) & (s11 | s41)",
+    "(s35 | s33) & (!s6 | s60) & (s19 | s25)",
+    "(!s30 | !s2) & (!s22 | !s34) & (!s29 | s38)",
+    "(!s1 | !s43) & (s26 | !s61) & (!s36 | !s9)",
+    "(!s59 | !s44) & (s15 | !s38) & (!s30 | s15)",
+    "(!s16 | s21) & (!s57 | s21) & (s8 | !s35)",
+    "(!s28 | s39) & (!s4 | s59) & (!s3 | !s35)",
+    "(s45 | s52) & (s58 | !s9) & (s48 | !s14)",
+    "(!s63 | !s55) & (s54 | s54) & (!s5 | s41)",
+    "(s3 | !s11) & (!s47 | s40) & (!s32 | s56)",
+    "(s1 | s18) & (s56 | !s38) & (s50 | s3)",
+    "(s13 | s7) & (s14 | s49) & (!s29 | s25)",
+    "(s47 | !s26) & (!s5 | !s34) & (s33 | !s10)",
+    "(!s6 | !s1) & (s16 | s16) & (s0 | !s30)",
+    "(!s63 | s42) & (!s12 | s57) & (!s10 | !s48)",
+    "(s10 | s24) & (s50 | s29) & (s57 | !s39)",
+]
+
+signals = "".join(f"signal s{bit} {bit}\n" for bit in range(64))
+TABLE.write_text(signals + STATES + "transition A -> Z\n")
+done = run(*[f"prefer A -> Z when {guard}" for guard in PREFERRED], "write")
+assert done.stderr.endswith("written\n") and TABLE.read_text().count("transition ") == 26
+
+done = run("check", "step A 0", "step A 0x123456789abcdef0", "step A 0xffffffffffffffff")
+assert done.stdout.startswith(ALL_WELL)
+assert re.findall(r"A -> Z when (.*)", done.stdout) == [
+    f"{PREFERRED[-2]} & !({PREFERRED[-1]})", PREFERRED[-1], PREFERRED[-1]
+]
