@@ -61,6 +61,7 @@
 - A signal that can't be removed is reported with a transition that names it, or else with the first
   state that holds it.
 - A state stays as it is when none of its guards holds. A transition may lead back to its own state.
+- An overlap's example is any word on which both guards hold.
 - Two transitions from one state can't overlap even if they lead to the same state.
 - A name has ASCII letters, digits and `_`, doesn't start with a digit, and isn't `true` or `false`.
   Case matters. A state and a signal may have the same name.

@@ -110,7 +110,13 @@ editor, a refused line has no effect on a later write.
 - There's no draft file. Unwritten changes are lost if the terminal closes or the shell is killed,
   and an unfinished table can't be written.
 - Comparing guards with each other or with holds has no time limit, and at a terminal Ctrl-C doesn't
-  stop it.
+  stop it. Comparators and thresholds take milliseconds, however their operands are ordered, and so
+  do a few dozen `prefer` lines. These can still be slow:
+  - Parity over more than about 30 signals, compared with the same parity grouped in another order,
+    or many parity checks that share their signals. That takes from ten seconds to many minutes.
+  - Guards with a thousand or more unrelated terms, which can take seconds or far longer.
+  - A crowded state, since every pair of its guards is compared. One with 4,000 transitions takes
+    about ten seconds to open, and 200 `prefer` lines on one state take about five to enter.
 - A new file has mode 0600, whatever the umask. A file that's already there keeps its mode.
 
 ## What's proved
@@ -166,10 +172,13 @@ editor, a refused line has no effect on a later write.
   has the same effect on the copy. Of the lines that pass, only `check`, `write` and `overwrite` can
   still be refused. That the editor tries each line, and a whole paste, before it runs is only tested.
 
-These are about calls that return, so they don't rule out a panic or a hang. What a text means is
-defined by `token_list` in src/syntax.stet, src/guard_grammar.stet and src/table_grammar.stet, and
-the longer proofs about it are in src/proofs/. Which bit of a word a number stands for is defined by
-`is_high` in src/guard.stet.
+These are about calls that return, so they don't rule out a panic or a hang. When guards are compared,
+an answer that no word will do is proved. A word that the search finds is checked on every call, and
+a wrong one would be a panic.
+
+What a text means is defined by `token_list` in src/syntax.stet, src/guard_grammar.stet and
+src/table_grammar.stet, and the longer proofs about it are in src/proofs/. Which bit of a word a
+number stands for is defined by `is_high` in src/guard.stet.
 
 ## What's only tested
 - That a valid line is accepted, up to the limit on nesting. Random sessions with generated guards,
@@ -186,5 +195,4 @@ the longer proofs about it are in src/proofs/. Which bit of a word a number stan
   replace someone else's change.
 - That the program doesn't panic or hang. A table of 20,000 states is read and checked in under a
   second from a file. Piping in its lines takes far longer, as each change is followed by a check.
-  Comparing guards is a satisfiability problem, so one of a few thousand characters can take a
-  minute or more. A state with 4,000 transitions takes half a minute to read.
+  Comparing guards is a satisfiability problem, so the times under Limits are only measured.

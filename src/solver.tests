@@ -119,14 +119,14 @@ test "comparisons of readings are solved as numbers would be, however they're sp
   }
 }
 
-fn random_guard(edit rng: random.Rng, operands: Int) -> Guard {
+fn random_guard(edit rng: random.Rng, operands: Int, bits: Int = 64) -> Guard {
   if operands == 1 {
-    signal = Guard.signal(rng.below(64))
+    signal = Guard.signal(rng.below(bits))
     return if rng.below(2) == 0 { signal } else { :negated(signal) }
   }
 
-  left = random_guard(edit rng, operands / 2)
-  right = random_guard(edit rng, operands - operands / 2)
+  left = random_guard(edit rng, operands / 2, bits)
+  right = random_guard(edit rng, operands - operands / 2, bits)
   if rng.below(2) == 0 { :both(left, right) } else { :either(left, right) }
 }
 
@@ -153,4 +153,18 @@ test "a guard excludes its opposite, among any number of other conditions" (seed
   chosen = shuffled(edit rng, conditions[rng.below(conditions.size)])
   opposite: Guard = if chosen.holds(word) { :negated(chosen) } else { chosen }
   expect find_word(both(edit rng, guard, opposite)) is none
+}
+
+// About half of these can hold, and it takes several conflicts to tell.
+test "a search that keeps starting afresh agrees with trying every word" (seed: Int) {
+  var rng = random.new(seed), guard = Guard.constant(true)
+  for _ in 0..40 {
+    pair = Guard.either(random_guard(edit rng, 1, 8), random_guard(edit rng, 1, 8))
+    guard = :both(guard, :either(pair, random_guard(edit rng, 1, 8)))
+  }
+
+  match search_for_word(guard, first_round: each(1, conflicts_in_first_round)) {
+    some(word) => expect guard.holds(word)
+    none => for word in 0..256 { expect not guard.holds(u64(word)) }
+  }
 }
