@@ -7,6 +7,7 @@ import pty
 import select
 import signal
 import struct
+import subprocess
 import termios
 import time
 from pathlib import Path
@@ -128,6 +129,17 @@ WAKE_ON_KEYS = "transition S3 -> S0 when " + " | ".join(key_code(code) for code 
 CUT_SHORT = "the terminal may have cut this line short"
 
 
+def a_long_line_in_a_pipe_and_a_file():
+    TABLE.write_text(KEYS)
+    for lines in f"{WAKE_ON_KEYS}\nwrite\n", "":
+        lines += "step S3 100\nstep S3 101\nstep S3 0x83\n"
+        assert subprocess.check_output([os.environ["PROGRAM"], TABLE], input=lines, text=True) == (
+            f"0x64 (key2, key5, key6): {WAKE_ON_KEYS.removeprefix('transition ')}\n"
+            "0x65 (key0, key2, key5, key6): stays in S3\n"
+            "0x83 (key0, key1, key7): stays in S3\n"
+        )
+
+
 def a_long_line_without_the_editor(**how):
     with Shell(KEYS, **how) as shell:
         shell.type(WAKE_ON_KEYS + "\rstep S3 1\r")
@@ -175,4 +187,5 @@ for how in DUMB, TEE:
 for paste in WAKE_ON_KEYS + "\r", WAKE_ON_KEYS, bracketed(WAKE_ON_KEYS):
     a_long_line_while_a_command_is_running(paste)
 a_long_line_at_the_idle_editor()
+a_long_line_in_a_pipe_and_a_file()
 ctrl_c_while_a_line_is_being_read()
