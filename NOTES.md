@@ -1,10 +1,6 @@
 # Notes
 
 ## Open questions
-- What should `prefer` do when its guard is true wherever another transition's is, as `hot` is for
-  `hot & lid`? Narrowing that one would leave a guard that can never hold, against rule 6. For now
-  the line is refused and names that transition, which can be removed first. It could be dropped
-  instead, but a slip in the guard would then lose a transition.
 - Is it enough to refuse a long line by its length, for rule 20? If Linux has cut a line, and Backspace
   or Ctrl-W then brings it under 4,095 bytes before the shell reads it, nothing shows that it was cut.
   Only reading keys at every terminal, and during commands too, would close that gap. The shell would
@@ -81,8 +77,8 @@
   stop later piped writes, but `write_all` and `Write` do.
 - A mistyped write, such as `write it`, isn't the one that rule 21 refuses. The next real one is.
 - A guard is written with `&`, `|` and only the parentheses that it needs, however it was typed.
-- At a terminal, none of a paste runs until all of its changes would be accepted. Quitting with
-  unwritten changes asks first. Spaces around the answer are ignored, and Ctrl-D there counts as yes.
+- At a terminal, quitting with unwritten changes asks first. Spaces around the answer are ignored,
+  and Ctrl-D there counts as yes.
 - A terminal that the line editor can't draw on (`TERM=dumb`, or both outputs redirected) has no
   completion or history, and runs a paste a line at a time. Quitting still asks, on standard error.
 - If standard output can't be written, piped input stops there. At a terminal the shell stays open.

@@ -117,6 +117,12 @@ editor, a refused line has no effect on a later write.
   - Guards with a thousand or more unrelated terms, which can take seconds or far longer.
   - A crowded state, since every pair of its guards is compared. One with 4,000 transitions takes
     about ten seconds to open, and 200 `prefer` lines on one state take about five to enter.
+- A paste is all-or-nothing only if the terminal brackets it, and the line editor is waiting at its
+  prompt. Any other paste runs a line at a time.
+- What's pasted after `quit` is dropped, even if you then stay. In a paste that runs a line at a time,
+  the next line answers `Quit anyway?` instead, and the rest run if the shell stays open.
+- A write parts the file from its hard links, which keep the old table.
+- A file that's been truncated may open as another table, as when its last line loses its guard.
 - A new file has mode 0600, whatever the umask. A file that's already there keeps its mode.
 
 ## What's proved
@@ -170,7 +176,8 @@ editor, a refused line has no effect on a later write.
   a line that's too long counts, and that the repeated write goes ahead, are only tested.
 - The line editor's trial of a line, on a copy of the table, passes every line that would run, and
   has the same effect on the copy. Of the lines that pass, only `check`, `write` and `overwrite` can
-  still be refused. That the editor tries each line, and a whole paste, before it runs is only tested.
+  still be refused. That the editor tries each line, and the whole of a bracketed paste, before
+  it runs is only tested.
 
 These are about calls that return, so they don't rule out a panic or a hang. When guards are compared,
 an answer that no word will do is proved. A word that the search finds is checked on every call, and

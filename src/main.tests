@@ -827,6 +827,19 @@ test "prefer can block or force a transition, and notes only one that it forces"
   })
 }
 
+test "a prefer that covers another transition is refused, even if both lead to one state"
+    with scenarios {
+  with_tool(() => {
+    table_text = laptop.replace("btn 1\n", "btn 1\nsignal hot 2\n")
+    write_file("t", table_text)
+    expect run_command("t", input: "prefer S0 -> S5 when btn | hot\nshow\n") == CommandResult {
+      exit_code: 1,
+      stdout: table_text,
+      stderr: "error: line 1: S0 -> S5 when btn could never be taken; remove it first\n",
+    }
+  })
+}
+
 test "a file can't have a prefer line" with scenarios {
   with_tool(() => {
     write_file("t", hot_laptop + "prefer S3 -> S5 when hot\n")
