@@ -172,8 +172,9 @@ editor, a refused line has no effect on a later write.
 - Once a piped line has been refused, no table is saved or printed by a write, unless that line's
   first word was `check`, `write` or `overwrite`. That other writes go ahead is only tested.
 - Without the editor, a command that's refused at a terminal is noted, with those same exceptions.
-  Nothing is then saved or printed by a write until a `write` or `overwrite` has been refused. That
-  a line that's too long counts, and that the repeated write goes ahead, are only tested.
+  Nothing is then saved or printed by a write until a `write` or `overwrite` has been refused. It's
+  only tested that the shell knows when it has no editor, that a line that's too long counts, and
+  that the repeated write goes ahead.
 - The line editor's trial of a line, on a copy of the table, passes every line that would run, and
   has the same effect on the copy. Of the lines that pass, only `check`, `write` and `overwrite` can
   still be refused. That the editor tries each line, and the whole of a bracketed paste, before
