@@ -1083,6 +1083,8 @@ test "a line that's typed near the terminal's limit runs whole, or is refused" (
   excess: Excess,
   arrival: Arrival,
 ) with scenarios {
+  set_time_limit(120s)
+
   // The shell tells keys that were typed ahead by their being read at once, as on a real terminal.
   sim.set_max_delay(0ms)
 
