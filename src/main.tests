@@ -1,22 +1,12 @@
 // These tests run the real main on a simulated machine.
 import sim
-import extra/tui
 import server/scenarios {
   CommandResult, HostProcess, becomes_true, check_all_or_nothing, check_concurrent, main_host,
   read_file, read_file_bytes, run_command, start_command, write_file,
 }
-
-const lamp = """
-  signal button 0
-
-  state on active
-  state off off
-
-  transition on -> off when button
-
-  """
-
-const all_well = "ok: every sleep state can wake, and every state can reach off\n"
+import ./scenes/helpers {
+  all_well, header, lamp, laptop, press, screen, start_at_prompt, start_at_terminal,
+}
 
 fn with_tool(scene: fn()) { scenarios.run(main, autostart: false, scene) }
 
@@ -80,8 +70,6 @@ test "a refused line is reported, and the rest still run" with scenarios {
   })
 }
 
-const header = "# Written by power-table, which doesn't keep comments.\n\n"
-
 test "a file is created, read back and written again" with scenarios {
   with_tool(() => {
     expect run_command("t", input: lamp + "write").exit_code == 0
@@ -91,20 +79,6 @@ test "a file is created, read back and written again" with scenarios {
     expect read_file("t") == header + lamp + "transition off -> on\n"
   })
 }
-
-const laptop = """
-  signal lid 0
-  signal btn 1
-
-  state S0 active
-  state S3 sleep
-  state S5 off
-
-  transition S0 -> S3 when !lid & !btn
-  transition S0 -> S5 when btn
-  transition S3 -> S0 when lid
-
-  """
 
 test "a script that mistypes a change doesn't save the half that ran" with scenarios {
   with_tool(() => {
@@ -240,7 +214,7 @@ test "someone else's change to the file is only replaced by overwrite" with scen
 test "an overwrite that fails doesn't let a later write replace someone else's change"
     with scenarios {
   with_tool(() => {
-    shell = start_at_terminal()
+    shell = start_at_prompt()
     write_file("t", "# theirs")
     main_host().edit_disk(disk => { disk.free_bytes = 0 })
     press(shell, "overwrite\r", "the disk is full")
@@ -849,28 +823,9 @@ test "a file can't have a prefer line" with scenarios {
   })
 }
 
-fn screen(process: HostProcess) -> Text {
-  var pane = tui.Pane.new(80, 24, 0)
-  _ = pane.push(process.terminal_output().bytes)
-  pane.frame(0).text()
-}
-
-// Types the keys, and waits for the screen to show the text.
-fn press(process: HostProcess, keys: Str, expected: Str) {
-  process.type_text(keys)
-  expect becomes_true(1s, () => screen(process).contains(expected))
-}
-
-fn start_at_terminal() -> HostProcess {
-  write_file("t", lamp)
-  shell = start_command("t", has_terminal: true)
-  press(shell, "", "power>")
-  shell
-}
-
 test "Tab completes a whole transition" with scenarios {
   with_tool(() => {
-    shell = start_at_terminal()
+    shell = start_at_prompt()
     press(shell, "tr\tof\t\ton\t\t!b\t", "power> transition off -> on when !button")
     press(shell, "\rwrite\r", "written")
     shell.type_text("quit\r")
@@ -881,7 +836,7 @@ test "Tab completes a whole transition" with scenarios {
 
 test "Tab completes a hold and its removal, and each is an unwritten change" with scenarios {
   with_tool(() => {
-    shell = start_at_terminal()
+    shell = start_at_prompt()
     press(shell, "ho\tof\t\th\t", "power> hold off button high")
     press(shell, "\rquit\r", "Quit anyway?")
     press(shell, "n\rwrite\r", "written\n")
@@ -895,7 +850,7 @@ test "Tab completes a hold and its removal, and each is an unwritten change" wit
 test "Tab completes a prefer, which is checked in the editor and is an unwritten change"
     with scenarios {
   with_tool(() => {
-    shell = start_at_terminal()
+    shell = start_at_prompt()
     press(shell, "signal hot 1\rwrite\r", "written")
     press(shell, "pr\ton\t\ton\t\tb\t", "power> prefer on -> on when button")
     press(shell, "\r", "on -> off when button could never be taken; remove it first")
@@ -906,7 +861,7 @@ test "Tab completes a prefer, which is checked in the editor and is an unwritten
 
 test "a refused line stays in the editor, to be corrected" with scenarios {
   with_tool(() => {
-    shell = start_at_terminal()
+    shell = start_at_prompt()
     press(shell, "transition on -> on\r", "overlaps on -> off when button: both hold on 0x1")
     press(shell, " when !button\rstep on\r", "0x0 (no signals): on -> on when !button")
   })
@@ -914,7 +869,7 @@ test "a refused line stays in the editor, to be corrected" with scenarios {
 
 test "none of a paste runs if one of its lines is wrong" with scenarios {
   with_tool(() => {
-    shell = start_at_terminal()
+    shell = start_at_prompt()
     press(
       shell,
       "\u{1b}[200~state nap sleep\npath nap\npath na\u{1b}[201~\r",
@@ -928,7 +883,7 @@ test "none of a paste runs if one of its lines is wrong" with scenarios {
 test "each line of a paste is checked against the table that the earlier ones leave"
     with scenarios {
   with_tool(() => {
-    shell = start_at_terminal()
+    shell = start_at_prompt()
     replacement = "remove transition on -> off\ntransition on -> off\nremove signal button\nwrite"
     press(shell, "\u{1b}[200~{replacement}\u{1b}[201~\r", "written")
     expect read_file("t") == header + "state on active\nstate off off\n\ntransition on -> off\n"
@@ -940,7 +895,7 @@ test "each line of a paste is checked against the table that the earlier ones le
 
 test "leaving with unwritten changes needs a yes" with scenarios {
   with_tool(() => {
-    shell = start_at_terminal()
+    shell = start_at_prompt()
     press(shell, "state nap sleep\r", "no wake path from nap")
     press(shell, each("quit\r", "\u{4}"), "Quit anyway?")
     press(shell, each("n\r", "\u{3}") + "path off\r", "already there")
@@ -951,9 +906,7 @@ test "leaving with unwritten changes needs a yes" with scenarios {
 
 // Stops at the question about quitting, with or without the line editor.
 fn quit_with_unwritten_nap() -> HostProcess {
-  write_file("t", lamp)
-  shell = start_command(each("t", "TERM=dumb t"), has_terminal: true)
-  press(shell, "", "power>")
+  shell = start_at_prompt(has_editor: each(true, false))
   press(shell, "state nap sleep\r", "no wake path from nap")
   press(shell, "quit\r", "Quit anyway?")
   shell
@@ -981,8 +934,7 @@ test "y or yes, in either case, drops the unwritten changes" with scenarios {
 
 test "a terminal that can't edit a line still asks before dropping changes" with scenarios {
   with_tool(() => {
-    write_file("t", lamp)
-    shell = start_command("TERM=dumb t", has_terminal: true)
+    shell = start_at_terminal(has_editor: false)
     press(shell, "state nap sleep\r", "no wake path from nap")
     press(shell, "state nap off\r", "there's already a state named nap")
     press(shell, "quit\r", "Quit anyway?")
@@ -997,8 +949,7 @@ const repeat_refusal = "error: not written, as a line was refused; repeat to wri
 test "without the editor, a paste that mistypes a change is only saved if the write is repeated"
     with scenarios {
   with_tool(() => {
-    write_file("t", laptop)
-    shell = start_command("TERM=dumb t", has_terminal: true)
+    shell = start_at_terminal(laptop, has_editor: false)
     paste = "remove transition S0 -> S3\rtransition S0 -> S3 when !ldi & !btn\rwrite\r"
     press(shell, paste, repeat_refusal)
     press(shell, "quit\r", "Quit anyway?")
@@ -1034,7 +985,7 @@ test "without the editor, just the first write after a refused line is held back
   }
 
   with_tool(() => {
-    shell = start_command("TERM=dumb", has_piped_output: true, has_terminal: true)
+    shell = start_at_terminal(file: none, has_editor: false, has_piped_output: true)
     shell.type_text(lamp.replace("\n", "\r") + keys + "quit\ry\r")
     expect shell.wait_for_exit(1h) == 0
     expect shell.stdout().replace(all_well, "") == tables
@@ -1047,7 +998,7 @@ test "without the editor, just the first write after a refused line is held back
 
 test "in the editor, a refused line doesn't stop a later write" with scenarios {
   with_tool(() => {
-    shell = start_at_terminal()
+    shell = start_at_prompt()
     press(shell, "singal lid 1\r", `there's no command "singal"`)
     shell.type_text("\u{3}transition off -> on\rwrite\rquit\r")
     expect shell.wait_for_exit(1s) == 0
@@ -1058,8 +1009,7 @@ test "in the editor, a refused line doesn't stop a later write" with scenarios {
 // Ctrl-C is only a key while the editor is open. At any other time it's a signal.
 test "Ctrl-C outside the line editor doesn't drop changes" with scenarios {
   with_tool(() => {
-    write_file("t", lamp)
-    shell = start_command("TERM=dumb t", has_terminal: true)
+    shell = start_at_terminal(has_editor: false)
     press(shell, "transition off -> on\rpath off\r", "already there")
     for _ in 0..2 {
       shell.signal(:int)
@@ -1091,9 +1041,7 @@ test "a line that's typed near the terminal's limit runs whole, or is refused" (
   // Most of this line's beginnings would be accepted, with another meaning.
   line = "transition off -> on".pad_end(bytes_kept + excess - "when button".size) + "when button"
   with_tool(() => {
-    write_file("t", lamp)
-    command = if arrival is :without_editor { "TERM=dumb t" } else { "t" }
-    shell = start_command(command, has_terminal: true)
+    shell = start_at_terminal(has_editor: arrival is not :without_editor)
     if arrival is :during_a_command {
       press(shell, "", "power>")
       shell.type_text("check\r")
@@ -1119,8 +1067,7 @@ test "wherever Ctrl-C comes, the shell stays open with all of its changes" (
   has_editor: Bool,
 ) with scenarios {
   with_tool(() => {
-    write_file("t", lamp)
-    shell = start_command(if has_editor { "t" } else { "TERM=dumb t" }, has_terminal: true)
+    shell = start_at_terminal(lamp, has_editor)
     press(shell, "transition off -> on\rpath off\r", "already there")
 
     var states = "state off off\n"
@@ -1149,7 +1096,7 @@ test "wherever Ctrl-C comes, the shell stays open with all of its changes" (
 
 test "a removal is an unwritten change" with scenarios {
   with_tool(() => {
-    shell = start_at_terminal()
+    shell = start_at_prompt()
     press(shell, "signal lid 1\rwrite\r", "written")
     removal = each("signal lid", "state on", "transition on -> off")
     press(shell, "remove {removal}\rquit\r", "Quit anyway?")
@@ -1158,7 +1105,7 @@ test "a removal is an unwritten change" with scenarios {
 
 test "changes are still unwritten after a save fails, until one succeeds" with scenarios {
   with_tool(() => {
-    shell = start_at_terminal()
+    shell = start_at_prompt()
     if each(true, false) {
       write_file("t", "# theirs")
     } else {
@@ -1176,9 +1123,7 @@ test "changes are still unwritten after a save fails, until one succeeds" with s
 
 test "at a terminal, comments stop a write, and the changes stay unwritten" with scenarios {
   with_tool(() => {
-    write_file("t", "# mine\n" + lamp)
-    shell = start_command(each("t", "TERM=dumb t"), has_terminal: true)
-    press(shell, "", "power>")
+    shell = start_at_prompt("# mine\n" + lamp, has_editor: each(true, false))
     press(shell, "transition off -> on\rwrite\r", "error: {comments_refusal}")
     press(shell, "quit\r", "Quit anyway?")
     expect read_file("t") == "# mine\n" + lamp
@@ -1190,7 +1135,7 @@ test "at a terminal, comments stop a write, and the changes stay unwritten" with
 
 test "output that's lost doesn't end the shell at a terminal" with scenarios {
   with_tool(() => {
-    shell = start_command("", has_piped_output: true, has_terminal: true)
+    shell = start_at_terminal(file: none, has_piped_output: true)
     press(shell, lamp.replace("\n", "\r"), all_well)
     shell.close_output()
     command = each("write", "show", "check", "help")
@@ -1203,7 +1148,7 @@ test "output that's lost doesn't end the shell at a terminal" with scenarios {
 
 test "the shell ends when its terminal closes, even with unwritten changes" with scenarios {
   with_tool(() => {
-    shell = start_at_terminal()
+    shell = start_at_prompt()
     press(shell, "state nap sleep\r", "no wake path from nap")
     shell.close_input()
     expect shell.wait_for_exit(10s) == 0
