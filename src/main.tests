@@ -127,26 +127,31 @@ table ScriptLine  | text: Str                   | stops_writes_if_refused: Bool 
   capital         | "Check"                     | true
 }
 
+fn ScriptLine.is_write(self) -> Bool { self is :write | :overwrite }
+
+// The model that both drawn tests share. Returns true if the shell should accept the line.
+fn ScriptLine.run(self, edit has_nap: Bool, is_write_stopped: Bool) -> Bool {
+  match self {
+    :add_nap => not replace(edit has_nap, true)
+    :remove_nap => replace(edit has_nap, false)
+    :check => not has_nap
+    :write | :overwrite => not is_write_stopped and not has_nap
+    :blank | :comment => true
+    else => false
+  }
+}
+
 test "a script writes just until its first refused line that isn't a check or a write" (
   script: List<ScriptLine>,
 ) with scenarios {
   var has_nap = false, first_refused: Int? = none, tables = "", refusals = List<Text>()
   for index, line in script {
-    is_accepted = match line {
-      :add_nap => not replace(edit has_nap, true)
-      :remove_nap => replace(edit has_nap, false)
-      :check => not has_nap
-      :write | :overwrite => first_refused is none and not has_nap
-      :blank | :comment => true
-      else => false
-    }
-
-    is_write = line is :write | :overwrite
+    is_accepted = line.run(edit has_nap, is_write_stopped: first_refused is not none)
     line_number = lamp.lines().size + index + 1
     place = "error: line {line_number}: "
     if is_accepted {
-      if is_write { tables.add(lamp) }
-    } else if is_write and first_refused is some(number) {
+      if line.is_write() { tables.add(lamp) }
+    } else if line.is_write() and first_refused is some(number) {
       refusals.push("{place}not written, as line {number} was refused")
     } else {
       refusals.push(place)
@@ -961,27 +966,27 @@ test "without the editor, a paste that mistypes a change is only saved if the wr
   })
 }
 
-// In this script, none is a `write` with too many spaces after it.
+// The line that's too long is a `write` with too many spaces after it.
+type TypedLine = whole(ScriptLine) | too_long
+
 test "without the editor, just the first write after a refused line is held back" (
-  script: List<ScriptLine?>,
+  script: List<TypedLine>,
 ) with scenarios {
   var has_nap = false, is_held_back = false, keys = "", tables = "", held_back = List<Bool>()
-  for line in script {
-    is_write = line is some(:write | :overwrite)
-    is_accepted = match line {
-      some(:add_nap) => not replace(edit has_nap, true)
-      some(:remove_nap) => replace(edit has_nap, false)
-      some(:check) => not has_nap
-      some(:write | :overwrite) => not is_held_back and not has_nap
-      some(:blank | :comment) => true
-      else => false
+  for typed in script {
+    :whole(line) = typed else {
+      keys.add("write".pad_end(bytes_kept) + "\r")
+      held_back.push(false)
+      is_held_back = true
+      continue
     }
 
-    keys.add((line?.text else "write".pad_end(bytes_kept)) + "\r")
-    if is_accepted and is_write { tables.add(lamp) }
-    if not is_accepted { held_back.push(is_write and is_held_back) }
-    if is_write { is_held_back = false }
-    if not is_accepted and (line?.stops_writes_if_refused else true) { is_held_back = true }
+    keys.add("{line.text}\r")
+    is_accepted = line.run(edit has_nap, is_write_stopped: is_held_back)
+    if is_accepted and line.is_write() { tables.add(lamp) }
+    if not is_accepted { held_back.push(line.is_write() and is_held_back) }
+    if line.is_write() { is_held_back = false }
+    if not is_accepted and line.stops_writes_if_refused { is_held_back = true }
   }
 
   with_tool(() => {
