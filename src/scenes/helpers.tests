@@ -30,6 +30,10 @@ pub const header = "# Written by power-table, which doesn't keep comments.\n\n"
 
 pub const all_well = "ok: every sleep state can wake, and every state can reach off\n"
 
+// Linux keeps this much of a line that nothing is reading key by key. The simulated terminal keeps
+// it all, so tests cut the line themselves.
+pub const bytes_kept = 4095
+
 pub fn screen(process: HostProcess) -> Text {
   var pane = tui.Pane.new(80, 24, 0)
   _ = pane.push(process.terminal_output().bytes)
