@@ -42,6 +42,17 @@ test "a file that breaks a rule isn't opened" with scenarios {
   })
 }
 
+test "a file from another editor isn't opened either, if it breaks a rule" with scenarios {
+  with_tool(() => {
+    write_file("t", "\u{feff}" + (lamp + "transition on -> on\n").replace("\n", "\r\n"))
+    result = run_command("t", input: "show\noverwrite\n")
+    expect result.exit_code == 2 and result.stdout == ""
+    expect result.stderr.contains(
+      "line 7 of the file: overlaps on -> off when button: both hold on"
+    )
+  })
+}
+
 test "the shell stays open if the file can't be saved" with scenarios {
   with_tool(() => {
     result = run_command("no_folder/t", input: lamp + "write\nshow")

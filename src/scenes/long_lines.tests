@@ -1,6 +1,6 @@
 // Lines that a terminal may have cut short. test/terminal.py tries them on a real one.
 import sim
-import server/scenarios { read_file }
+import server/scenarios { read_file, run_command }
 import ../main { with_tool }
 import ./helpers { bytes_kept, header, lamp, press, screen, start_at_terminal }
 
@@ -34,5 +34,27 @@ test "a line that's typed near the terminal's limit runs whole, or is refused" (
     expect shell.wait_for_exit(10m) == 0
     added = if excess < 0 { "transition off -> on when button\n" } else { "" }
     expect read_file("t") == header + lamp + added
+  })
+}
+
+test "an answer that may have been cut short isn't a yes" with scenarios {
+  with_tool(() => {
+    shell = start_at_terminal(has_editor: false)
+    press(shell, "state nap sleep\rquit\r", "Quit anyway?")
+    shell.type_text("y".pad_end(bytes_kept) + "\r")
+    expect shell.wait_for_exit(10m) is none
+  })
+}
+
+test "in a pipe, the mark of a cut line is just a mistyped command" with scenarios {
+  with_tool(() => {
+    result = run_command("", input: "<cut short>\nstate A active\nshow\nquit\nshow\n")
+    expect result.exit_code == 1 and result.stdout == "state A active\n"
+    expect result.stderr == """
+      error: line 1: there's no command "<"; try help
+      unfinished: no off state
+      the latest changes weren't written
+
+      """
   })
 }

@@ -175,6 +175,38 @@ test "prefer can block or force a transition, and notes only one that it forces"
   })
 }
 
+test "a transition that one prefer forces isn't noted again by the next" with scenarios {
+  declarations = """
+    signal btn 0
+    signal hot 1
+    signal ac 2
+    state S0 active
+    state S3 sleep
+    state S5 off
+    hold S3 btn high
+    transition S0 -> S5
+    transition S3 -> S0
+    """
+  script = "prefer S3 -> S5 when !btn & hot\nprefer S3 -> S5 when !btn & ac\nstep S3 hot\n"
+
+  with_tool(() => {
+    write_file("t", declarations)
+    expect run_command("t", input: script) == CommandResult {
+      stdout: "btn is held high\n0x3 (btn, hot): S3 -> S0 when !(!btn & hot) & !(!btn & ac)\n",
+      stderr: """
+        narrowed S3 -> S0 when !(!btn & hot)
+        note: holds force S3 -> S0 when !(!btn & hot)
+        unfinished: holds block S3 -> S5 when !btn & hot
+        narrowed S3 -> S0 when !(!btn & hot) & !(!btn & ac)
+        narrowed S3 -> S5 when !btn & hot & !(!btn & ac)
+        unfinished: holds block S3 -> S5 when !btn & hot & !(!btn & ac), S3 -> S5 when !btn & ac
+        the latest changes weren't written
+
+        """,
+    }
+  })
+}
+
 // ## Refusals
 
 test "a refused prefer stops a piped write, and transition still refuses an overlap"

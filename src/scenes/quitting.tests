@@ -44,6 +44,15 @@ test "y or yes, in either case, drops the unwritten changes" with scenarios {
   })
 }
 
+test "without the editor, a byte order mark isn't part of a line or an answer" with scenarios {
+  with_tool(() => {
+    shell = start_at_terminal(has_editor: false)
+    press(shell, "\u{feff}state nap sleep\rquit\r", "Quit anyway?")
+    shell.type_text("\u{feff}y\r")
+    expect shell.wait_for_exit(1s) == 0
+  })
+}
+
 test "a terminal that can't edit a line still asks before dropping changes" with scenarios {
   with_tool(() => {
     shell = start_at_terminal(has_editor: false)

@@ -68,6 +68,18 @@ test "a script can write after a refused check or write, but not after a mistype
   })
 }
 
+test "a refused line stops a write by its first word, up to any punctuation" with scenarios {
+  with_tool(() => {
+    result = run_command("", input: lamp + "write!\nwrite\nWrite\nstep nap\nwrite\nwrite\n")
+    expect result.exit_code == 1 and result.stdout == lamp
+    expect result.stderr.ends_with("""
+      error: line 11: not written, as line 9 was refused
+      error: line 12: not written, as line 9 was refused
+
+      """)
+  })
+}
+
 test "a script writes just until its first refused line that isn't a check or a write" (
   script: List<ScriptLine>,
 ) with scenarios {
