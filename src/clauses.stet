@@ -1,4 +1,4 @@
-// What's known of the words on which a guard holds. Each clause lists facts, and every such word
+// What's known of the words on which a guard is true. Each clause lists facts, and every such word
 // meets at least one of them. A search can ask for any clause to be derived, and never gets a wrong
 // one.
 import ./guard { Bit, Guard, is_high }
@@ -58,7 +58,7 @@ spec fn stands_for(number: Size, part: Part, meanings: [Guard]) -> Bool {
   }
 }
 
-// Returns clauses that say how each part depends on its operands, and that the whole guard holds.
+// Returns clauses that say how each part depends on its operands, and that the whole guard is true.
 pub fn Clauses.of(guard: Guard) -> Clauses {
   claim result.goal == guard
 
@@ -68,7 +68,7 @@ pub fn Clauses.of(guard: Guard) -> Clauses {
   clauses
 }
 
-// Returns a fact that's met just where the guard holds.
+// Returns a fact that's met just where the guard is true.
 fn Clauses.fact_for(edit self, guard: Guard) -> Fact {
   claim @goal == old @goal and @meanings.size >= (old @meanings).size
   claim every number in 0..(old @meanings).size { @meanings[number] == (old @meanings)[number] }

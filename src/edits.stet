@@ -197,7 +197,7 @@ fn explain(power: PowerTable, refusal: Refusal) -> Mistake {
     :state_exists(name) => "there's already a state named {name}"
     :already_held(state, bit) =>
       "{table_text.signal_name(power, bit)} is already {held_in(power, state, bit)}"
-    :never_holds => "that guard can never hold"
+    :never_true => "that guard can never hold"
     :overlaps(rival, word) =>
       "overlaps {table_text.transition(power, rival)}: both hold on {table_text.word(power, word)}"
     :covers(rival) => "{table_text.transition(power, rival)} could never be taken; remove it first"

@@ -42,15 +42,15 @@ pub spec fn Guard.mentions(self, bit: Bit) -> Bool {
   }
 }
 
-pub fn Guard.holds(self, word: u64) -> Bool {
+pub fn Guard.evaluate(self, word: u64) -> Bool {
   claim result == @is_true_on(word)
 
   match self {
     :constant(value) => value
     :signal(bit) => is_high(word, bit)
-    :negated(inner) => not inner.holds(word)
-    :both(left, right) => left.holds(word) and right.holds(word)
-    :either(left, right) => left.holds(word) or right.holds(word)
+    :negated(inner) => not inner.evaluate(word)
+    :both(left, right) => left.evaluate(word) and right.evaluate(word)
+    :either(left, right) => left.evaluate(word) or right.evaluate(word)
   }
 }
 

@@ -4,10 +4,10 @@ const abc: Signals = Map.of_pairs([(0, "a"), (1, "b"), (2, "c")])
 
 fn read_guard(text: Str) -> Guard { parse(tokens_of(text), abc) }
 
-// The words from 0 to 7 on which the guard holds.
+// The words from 0 to 7 on which the guard is true.
 fn words_of(text: Str) -> List<Int> {
   guard = read_guard(text)
-  [0, 1, 2, 3, 4, 5, 6, 7].filter(word => guard.holds(u64(word)))
+  [0, 1, 2, 3, 4, 5, 6, 7].filter(word => guard.evaluate(u64(word)))
 }
 
 test "the operators bind as they do in C" {

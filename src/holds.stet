@@ -1,6 +1,6 @@
 // The signals that are stuck in one state, and what that does to its words and guards.
 import ./guard { Bit, Guard, depends_only_on_named_bits, is_high, with_bit, word_bits }
-import ./solver { can_hold, find_word }
+import ./solver { can_be_true, find_word }
 
 pub type Level = low | high
 
@@ -70,7 +70,7 @@ pub spec fn Holds.leave_open(self, guard: Guard) -> Bool {
 
 // Returns true if the guard is true on no word that's allowed.
 pub fn Holds.block(self, guard: Guard) -> Bool {
-  proved require can_hold(guard)
+  proved require can_be_true(guard)
   claim result == not @leave_open(guard)
 
   proof allowed_words_are_those_read(self, guard)

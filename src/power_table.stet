@@ -1,9 +1,9 @@
-// The table, and the rules that hold after every change to it. A change that would break one is
+// The table, and the rules that every change to it keeps. A change that would break one is
 // refused. The rules about paths are in routes.stet, since a table only meets those once it's done.
 import idmap { Groups, Id, IdMap, NamedIdMap }
 import ./guard { Bit, Guard, is_high }
 import ./holds { Holds, Level }
-import ./solver { can_hold, find_word }
+import ./solver { can_be_true, find_word }
 import ./syntax { is_valid_name }
 
 pub type Kind = active | sleep | off
@@ -24,7 +24,7 @@ pub type Refusal =
   | signal_held(state: Id<State>, bit: Bit)
   | state_exists(name: Text)
   | already_held(state: Id<State>, bit: Bit)
-  | never_holds
+  | never_true
   | overlaps(rival: Id<Transition>, word: u64)
   | covers(rival: Id<Transition>)
   | nests_too_deeply(rival: Id<Transition>)
@@ -64,21 +64,21 @@ pub type PowerTable {
     }
   }
 
-  // Every guard names only declared signals, and holds on some word.
+  // Every guard names only declared signals, and is true on some word.
   claim every id: Id<Transition> {
     if @transitions.get(id) is some(transition) {
-      names_only(transition.guard, @signals) and can_hold(transition.guard)
+      names_only(transition.guard, @signals) and can_be_true(transition.guard)
     }
   }
 
-  // No state has two transitions whose guards can both hold at once.
+  // No state has two transitions whose guards can both be true at once.
   claim every a: Id<Transition> {
     every b: Id<Transition> {
       if a != b
           and @transitions.has(a)
           and @transitions.has(b)
           and @sources.owner_of(a) == @sources.owner_of(b) {
-        not can_both_hold(@transitions.at(a).guard, @transitions.at(b).guard)
+        not can_both_be_true(@transitions.at(a).guard, @transitions.at(b).guard)
       }
     }
   }
@@ -108,7 +108,7 @@ pub spec fn names_only(guard: Guard, signals: Signals) -> Bool {
   }
 }
 
-pub spec fn can_both_hold(a: Guard, b: Guard) -> Bool {
+pub spec fn can_both_be_true(a: Guard, b: Guard) -> Bool {
   any word: u64 { a.is_true_on(word) and b.is_true_on(word) }
 }
 
@@ -293,7 +293,7 @@ fn PowerTable.objection(self, from: Id<State>, guard: Guard) -> Refusal? {
       and guard.is_true_on(word)
   }
 
-  if find_word(guard) is none { return :never_holds }
+  if find_word(guard) is none { return :never_true }
   for rival in @sources.members_of(from) {
     if shared_word(@transitions.at(rival).guard, guard) is some(word) {
       return :overlaps(rival, word)
@@ -306,15 +306,15 @@ fn PowerTable.objection(self, from: Id<State>, guard: Guard) -> Refusal? {
 pub fn shared_word(a: Guard, b: Guard) -> u64? {
   claim match result {
     some(word) => a.is_true_on(word) and b.is_true_on(word)
-    none => not can_both_hold(a, b)
+    none => not can_both_be_true(a, b)
   }
 
   find_word(:both(a, b))
 }
 
 pub spec fn PowerTable.has_room_for(self, from: Id<State>, guard: Guard) -> Bool {
-  can_hold(guard) and every rival in @sources.members_of(from) {
-    not can_both_hold(@transitions.at(rival).guard, guard)
+  can_be_true(guard) and every rival in @sources.members_of(from) {
+    not can_both_be_true(@transitions.at(rival).guard, guard)
   }
 }
 
@@ -353,9 +353,9 @@ pub fn PowerTable.add_transition(
   id
 }
 
-// Gives a transition a guard that holds on no new word, and so can't overlap another.
+// Gives a transition a guard that's true on no new word, and so can't overlap another.
 pub fn PowerTable.narrow_transition(edit self, id: Id<Transition>, guard: Guard) {
-  proved require @transitions.has(id), names_only(guard, @signals), can_hold(guard)
+  proved require @transitions.has(id), names_only(guard, @signals), can_be_true(guard)
   proved require every word: u64 {
     if guard.is_true_on(word) { @transitions.at(id).guard.is_true_on(word) }
   }
@@ -473,7 +473,7 @@ pub fn PowerTable.step(self, from: Id<State>, word: u64) -> Id<Transition>? {
 
   as_read = @states.at(from).holds.applied_to(word)
   for id in @sources.members_of(from) {
-    if @transitions.at(id).guard.holds(as_read) { return id }
+    if @transitions.at(id).guard.evaluate(as_read) { return id }
   }
 
   none

@@ -15,7 +15,7 @@ test "a name or a bit can't be used twice" {
   expect power.add_state("on", :sleep) fails :state_exists("on")
 }
 
-test "guards that can both hold are refused, but only from the same state" {
+test "guards that can both be true are refused, but only from the same state" {
   var (power, on, off) = sample()
   first = power.add_transition(on, off, :signal(0))
   expect power.add_transition(on, on, :signal(1)) fails Refusal.overlaps(first, 0b11)
@@ -26,9 +26,9 @@ test "guards that can both hold are refused, but only from the same state" {
   expect power.step(on, 0b11) == first and power.step(on, 0b10) == second
 }
 
-test "a guard that can never hold is refused" {
+test "a guard that can never be true is refused" {
   var (power, on, off) = sample()
-  expect power.add_transition(on, off, :both(:signal(0), :negated(:signal(0)))) fails :never_holds
+  expect power.add_transition(on, off, :both(:signal(0), :negated(:signal(0)))) fails :never_true
 }
 
 test "a signal can't be removed while a guard names it" {

@@ -3,9 +3,9 @@ import idmap { Id }
 import ./guard { Guard }
 import ./guard_text { read_back }
 import ./power_table {
-  PowerTable, Refusal, State, Transition, can_both_hold, names_only, shared_word,
+  PowerTable, Refusal, State, Transition, can_both_be_true, names_only, shared_word,
 }
-import ./solver { can_hold, find_word }
+import ./solver { can_be_true, find_word }
 
 // `narrowed` is in written order.
 pub data Preference { added: Id<Transition>, narrowed: List<Id<Transition>> }
@@ -30,7 +30,7 @@ pub spec fn prefers(before: PowerTable, after: PowerTable, added: Id<Transition>
 pub spec fn is_rival(power: PowerTable, id: Id<Transition>, from: Id<State>, guard: Guard) -> Bool {
   power.transitions.get(id) is some(transition)
     and power.sources.owner_of(id) == from
-    and can_both_hold(transition.guard, guard)
+    and can_both_be_true(transition.guard, guard)
 }
 
 // True if the transition keeps its ends and its rank, and loses just the preferred guard's words.
@@ -78,14 +78,14 @@ pub fn add_preferred(
       }
   }
 
-  // It's only refused if some guard could never hold, or its text wouldn't be read back.
+  // It's only refused if some guard could never be true, or its text wouldn't be read back.
   claim if fails {
-    not can_hold(guard) or any id: Id<Transition> {
+    not can_be_true(guard) or any id: Id<Transition> {
       is_rival(old power, id, from, guard) and cannot_be_narrowed(old power, id, guard)
     }
   }
 
-  if find_word(guard) is none { fail Refusal.never_holds }
+  if find_word(guard) is none { fail Refusal.never_true }
   narrowed = rivals_of(power, from, guard)
 
   // Any of these may be refused, so they're all worked out before the table changes.
@@ -106,7 +106,7 @@ pub fn add_preferred(
 
   // Nothing overlaps the new transition now, so it can't be refused with the table half changed.
   prove every rival in power.sources.members_of(from) {
-    not can_both_hold(power.transitions.at(rival).guard, guard)
+    not can_both_be_true(power.transitions.at(rival).guard, guard)
   }
 
   Preference { added: power.add_transition(from, to, guard), narrowed }
@@ -130,7 +130,7 @@ fn narrowed_guard(power: PowerTable, rival: Id<Transition>, preferred: Guard) ->
     cannot_be_narrowed(power, rival, preferred)
   } else {
     names_only(result, power.signals)
-      and can_hold(result)
+      and can_be_true(result)
       and is_left_of(result, power.transitions.at(rival).guard, preferred)
   }
 

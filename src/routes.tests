@@ -1,6 +1,7 @@
 import ./guard { Guard }
 
-// Builds a table whose states are numbered from 0. Each edge of a state holds on a different word.
+// Builds a table whose states are numbered from 0. Each edge of a state is taken on a different
+// word.
 fn table_of(kinds: [Kind], edges: [(Int, Int)]) -> (PowerTable, List<Id<State>>) {
   var power = PowerTable.new(), states = List<Id<State>>()
   for bit in 0..64 { power.add_signal("bit{bit}", bit) }

@@ -37,13 +37,13 @@ type Formula =
   | product(Formula, Formula)
   | sum(Formula, Formula)
 
-fn Formula.holds(self, high: [Signal]) -> Bool {
+fn Formula.is_true_on(self, high: [Signal]) -> Bool {
   match self {
     :constant(value) => value
     :signal(signal) => high.has(signal)
-    :negation(inner) => not inner.holds(high)
-    :product(left, right) => left.holds(high) and right.holds(high)
-    :sum(left, right) => left.holds(high) or right.holds(high)
+    :negation(inner) => not inner.is_true_on(high)
+    :product(left, right) => left.is_true_on(high) and right.is_true_on(high)
+    :sum(left, right) => left.is_true_on(high) or right.is_true_on(high)
   }
 }
 
@@ -86,8 +86,8 @@ fn levels_of(signals: [Signal]) -> List<List<Signal>> {
   others + others.map(high => high + [first])
 }
 
-fn can_all_hold(formulas: [Formula]) -> Bool {
-  levels_of(Signal.all).any(high => formulas.all(formula => formula.holds(high)))
+fn can_all_be_true(formulas: [Formula]) -> Bool {
+  levels_of(Signal.all).any(high => formulas.all(formula => formula.is_true_on(high)))
 }
 
 data Row { from: Place, to: Place, guard: Formula }
@@ -99,7 +99,7 @@ fn Row.written(self) -> Text {
 }
 
 fn Row.overlaps(self, other: Row) -> Bool {
-  @from == other.from and can_all_hold([@guard, other.guard])
+  @from == other.from and can_all_be_true([@guard, other.guard])
 }
 
 // What's left of this row once the other is preferred.
@@ -162,7 +162,7 @@ fn Model.is_well_formed(self, row: Row) -> Bool {
   @places.has(row.from)
     and @places.has(row.to)
     and row.guard.signals().all(signal => @signals.has(signal))
-    and can_all_hold([row.guard])
+    and can_all_be_true([row.guard])
 }
 
 fn Model.allows(self, step: Step) -> Bool {
@@ -179,7 +179,7 @@ fn Model.allows(self, step: Step) -> Bool {
     :remove_pull(place, signal) => @pulls_in(place).any(pull => pull.signal == signal)
     :add_row(row) => @is_well_formed(row) and not @rows.any(other => other.overlaps(row))
     :prefer_row(row) =>
-      @is_well_formed(row) and @rows.all(other => can_all_hold([other.giving_way_to(row).guard]))
+      @is_well_formed(row) and @rows.all(other => can_all_be_true([other.giving_way_to(row).guard]))
     :remove_row(row) => @rows.any(other => other.written() == row.written())
     :remove_arrow(from, to) => @rows.count(row => row.from == from and row.to == to) == 1
   }
@@ -210,7 +210,7 @@ fn Model.answers(self, row: Row) -> List<Bool> {
   pulls = @pulls_in(row.from)
   levels_of(Signal.all)
     .filter(high => pulls.all(pull => high.has(pull.signal) == pull.is_high))
-    .map(high => row.guard.holds(high))
+    .map(high => row.guard.is_true_on(high))
 }
 
 fn Model.blocks(self, row: Row) -> Bool { not @answers(row).has(true) }
@@ -233,7 +233,7 @@ fn Model.rows_in_order(self) -> List<Row> {
 
 fn Model.forced_rows(self) -> List<Row> {
   @rows_in_order()
-    .filter(row => not @answers(row).has(false) and can_all_hold([:negation(row.guard)]))
+    .filter(row => not @answers(row).has(false) and can_all_be_true([:negation(row.guard)]))
 }
 
 fn Row.note(self) -> Text { "note: holds force {@written()}" }
@@ -372,7 +372,7 @@ fn expect_same_behavior(take power: PowerTable, model: Model) {
       as_read =
         Signal.all.filter(signal => high.has(signal) != changes.any(pull => pull.signal == signal))
       remarks = changes.map(pull => "{pull.signal.text} is held {pull.level()}\n").join("")
-      taken = model.rows.first_where(row => row.from == place and row.guard.holds(as_read))
+      taken = model.rows.first_where(row => row.from == place and row.guard.is_true_on(as_read))
       outcome = taken?.written() else "stays in {place.text}"
       expect reply(edit shell, "step {place.text} {word}") is :printed(text)
         and text.starts_with("{remarks}0x{model.word_of(as_read).hex(1)} (")

@@ -1,27 +1,27 @@
-// Finds a signal word on which a guard holds. There are too many words to try, so a search proposes
-// a word or a chain of reasoning, and neither is taken on trust.
+// Finds a signal word on which a guard is true. There are too many words to try, so a search
+// proposes a word or a chain of reasoning, and neither is taken on trust.
 import ./clauses { Clauses, Fact }
 import ./guard { Bit, Guard, is_high, with_bit }
 import ./search { Search }
 
-pub spec fn can_hold(guard: Guard) -> Bool {
+pub spec fn can_be_true(guard: Guard) -> Bool {
   any word: u64 { guard.is_true_on(word) }
 }
 
-// Returns a word on which the guard holds, or none if there isn't one.
+// Returns a word on which the guard is true, or none if there isn't one.
 pub fn find_word(guard: Guard) -> u64? {
   claim match result {
     some(word) => guard.is_true_on(word)
-    none => not can_hold(guard)
+    none => not can_be_true(guard)
   }
 
   // Most guards are too plain to need a search.
   needs = plain_needs(guard, true)
   if (needs.high & needs.low) != 0 { return none }
-  if guard.holds(needs.high) { return needs.high }
+  if guard.evaluate(needs.high) { return needs.high }
 
   word = try search_for_word(guard, conflicts_in_first_round)
-  if not guard.holds(word) { panic("a word that meets every clause meets the guard") }
+  if not guard.evaluate(word) { panic("a word that meets every clause meets the guard") }
   word
 }
 
@@ -60,7 +60,7 @@ const conflicts_in_first_round = 5000
 const longest_clause_kept = 8
 
 fn search_for_word(guard: Guard, first_round: Int) -> u64? {
-  claim if result is none { not can_hold(guard) }
+  claim if result is none { not can_be_true(guard) }
 
   var clauses = Clauses.of(guard), conflicts_allowed = 0
   loop {

@@ -14,8 +14,8 @@ fn on_three_bits(guard: Guard) -> Guard {
 test "agrees with trying every word" (first: Guard, second: Guard) {
   guard = on_three_bits(:both(first, second))
   match find_word(guard) {
-    some(word) => expect guard.holds(word)
-    none => for word in 0..8 { expect not guard.holds(u64(word)) }
+    some(word) => expect guard.evaluate(word)
+    none => for word in 0..8 { expect not guard.evaluate(u64(word)) }
   }
 }
 
@@ -145,17 +145,17 @@ test "a guard excludes its opposite, among any number of other conditions" (seed
   word = rng.next()
   for condition in conditions {
     guard =
-      both(edit rng, guard, if condition.holds(word) { condition } else { :negated(condition) })
+      both(edit rng, guard, if condition.evaluate(word) { condition } else { :negated(condition) })
   }
 
-  expect find_word(guard) is some(found) and guard.holds(found)
+  expect find_word(guard) is some(found) and guard.evaluate(found)
 
   chosen = shuffled(edit rng, conditions[rng.below(conditions.size)])
-  opposite: Guard = if chosen.holds(word) { :negated(chosen) } else { chosen }
+  opposite: Guard = if chosen.evaluate(word) { :negated(chosen) } else { chosen }
   expect find_word(both(edit rng, guard, opposite)) is none
 }
 
-// About half of these can hold, and it takes several conflicts to tell.
+// About half of these can be true, and it takes several conflicts to tell.
 test "a search that keeps starting afresh agrees with trying every word" (seed: Int) {
   var rng = random.new(seed), guard = Guard.constant(true)
   for _ in 0..40 {
@@ -164,7 +164,7 @@ test "a search that keeps starting afresh agrees with trying every word" (seed: 
   }
 
   match search_for_word(guard, first_round: each(1, conflicts_in_first_round)) {
-    some(word) => expect guard.holds(word)
-    none => for word in 0..256 { expect not guard.holds(u64(word)) }
+    some(word) => expect guard.evaluate(word)
+    none => for word in 0..256 { expect not guard.evaluate(u64(word)) }
   }
 }

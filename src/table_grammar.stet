@@ -127,7 +127,7 @@ pub spec fn adds(before: PowerTable, after: PowerTable, added: Entry) -> Bool {
 }
 
 // True if the tables have the same signals on the same bits, the same states of the same kinds,
-// the same holds, and the same transitions, whose guards hold on the same words.
+// the same holds, and the same transitions, whose guards are true on the same words.
 pub spec fn is_same_table(a: PowerTable, b: PowerTable) -> Bool {
   is_within(a, b) and is_within(b, a)
 }
