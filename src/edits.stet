@@ -43,7 +43,7 @@ pub fn declare(edit power: PowerTable, declaration: Declaration) -> Entry {
       :transition(arrow) => {
         from = state_named(power, arrow.from)
         to = state_named(power, arrow.to)
-        Entry.transition(power.add_transition(from, to, guard_of(power, arrow)))
+        Entry.transition(power.add_transition(from, to, parse_guard(power, arrow)))
       }
     }
   } catch Refusal(refusal) {
@@ -63,7 +63,7 @@ pub fn prefer(edit power: PowerTable, arrow: Arrow) -> Preference {
 
   from = state_named(power, arrow.from)
   to = state_named(power, arrow.to)
-  guard = guard_of(power, arrow)
+  guard = parse_guard(power, arrow)
   add_preferred(edit power, from, to, guard) catch refusal { fail explain(power, refusal) }
 }
 
@@ -79,7 +79,7 @@ pub fn remove(edit power: PowerTable, removal: Removal) -> List<Text> {
     }
     :state(name) => {
       state = state_named(power, name)
-      doomed = power.in_order(power.transitions.ids().filter(id => power.touches(id, state)))
+      doomed = power.in_added_order(power.transitions.ids().filter(id => power.touches(id, state)))
       removed = doomed.map(id => table_text.transition(power, id))
         + power.states.at(state).holds.bits().map(bit => table_text.hold(power, state, bit))
       power.remove_state(state)
@@ -152,7 +152,7 @@ pub fn state_named(power: PowerTable, name: Str) -> Id<State> {
   power.states.find(name) else fail Mistake { message: "there's no state named {name}" }
 }
 
-fn guard_of(power: PowerTable, arrow: Arrow) -> Guard {
+fn parse_guard(power: PowerTable, arrow: Arrow) -> Guard {
   claim if succeeds { names_only(result, power.signals) }
   claim if succeeds {
     match arrow.guard {
@@ -172,8 +172,8 @@ fn transition_named(power: PowerTable, arrow: Arrow) -> Id<Transition> {
   var matches = power.sources.members_of(from).filter(id => power.target(id) == to)
   var wanted = "{arrow.from} -> {arrow.to}"
   if arrow.guard is not none {
-    guard = guard_text.format(guard_of(power, arrow), power.signals)
-    matches.retain(id => table_text.guard_of(power, id) == guard)
+    guard = guard_text.format(parse_guard(power, arrow), power.signals)
+    matches.retain(id => table_text.format_guard(power, id) == guard)
     wanted += " when {guard}"
   }
 

@@ -15,7 +15,7 @@ pub fn all_forced(power: PowerTable) -> List<Id<Transition>> {
   claim every id: Id<Transition> { result.has(id) == is_forced(power, id) }
 
   if power.states.by_id.values.all(state => state.holds.are_none()) { return [] }
-  power.in_written_order(power.transitions.ids().filter(id => holds_force(power, id)))
+  power.in_written_order(power.transitions.ids().filter(id => is_forced_by_holds(power, id)))
 }
 
 // A state has at most one transition that's forced, since two would overlap.
@@ -25,7 +25,7 @@ pub fn forced_in(power: PowerTable, state: Id<State>) -> Id<Transition>? {
     none => every id in power.sources.members_of(state) { not is_forced(power, id) }
   }
 
-  power.sources.members_of(state).first_where(id => holds_force(power, id))
+  power.sources.members_of(state).first_where(id => is_forced_by_holds(power, id))
 }
 
 // Returns the transition that wouldn't be forced without this entry.
@@ -34,17 +34,17 @@ pub fn forced_by(power: PowerTable, added: Entry) -> Id<Transition>? {
 
   match added {
     :signal(_) | :state(_) => none
-    :transition(id) => if holds_force(power, id) { id } else { none }
+    :transition(id) => if is_forced_by_holds(power, id) { id } else { none }
     :hold(state, bit) => {
       id = try forced_in(power, state)
       others = power.states.at(state).holds.with_level(bit, none)
-      if others.force(power.transitions.at(id).guard) { none } else { id }
+      if others.are_forcing(power.transitions.at(id).guard) { none } else { id }
     }
   }
 }
 
-fn holds_force(power: PowerTable, id: Id<Transition>) -> Bool {
+fn is_forced_by_holds(power: PowerTable, id: Id<Transition>) -> Bool {
   claim result == is_forced(power, id)
 
-  power.states.at(power.source(id)).holds.force(power.transitions.at(id).guard)
+  power.states.at(power.source(id)).holds.are_forcing(power.transitions.at(id).guard)
 }

@@ -69,7 +69,7 @@ pub spec fn Holds.leave_open(self, guard: Guard) -> Bool {
 }
 
 // Returns true if the guard is true on no word that's allowed.
-pub fn Holds.block(self, guard: Guard) -> Bool {
+pub fn Holds.are_blocking(self, guard: Guard) -> Bool {
   proved require can_be_true(guard)
   claim result == not @leave_open(guard)
 
@@ -84,7 +84,7 @@ pub spec fn Holds.leave_no_choice(self, guard: Guard) -> Bool {
 }
 
 // Returns true if the guard is true on every word that's allowed, though not on every word.
-pub fn Holds.force(self, guard: Guard) -> Bool {
+pub fn Holds.are_forcing(self, guard: Guard) -> Bool {
   claim result == @leave_no_choice(guard)
 
   proof allowed_words_are_those_read(self, guard)

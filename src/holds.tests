@@ -13,17 +13,19 @@ test "only the held bits of a word change" {
 test "a guard is blocked once no allowed word makes it true, however it's spelled" {
   first_low = Holds.new().with_level(0, :low)
   either = Guard.either(:signal(0), :signal(63))
-  expect first_low.block(:signal(0)) and not first_low.block(:negated(:signal(0)))
-  expect not first_low.block(either) and first_low.with_level(63, :low).block(either)
-  expect first_low.block(:both(either, :negated(:signal(63))))
-  expect not first_low.block(each(Guard.constant(true), :signal(1)))
+  expect first_low.are_blocking(:signal(0)) and not first_low.are_blocking(:negated(:signal(0)))
+  expect not first_low.are_blocking(either) and first_low.with_level(63, :low).are_blocking(either)
+  expect first_low.are_blocking(:both(either, :negated(:signal(63))))
+  expect not first_low.are_blocking(each(Guard.constant(true), :signal(1)))
 }
 
 test "a guard is forced if the holds make it always true, and it wasn't already" {
   first_low = Holds.new().with_level(0, :low)
   neither = Guard.negated(:either(:signal(0), :signal(63)))
-  expect first_low.force(:negated(:signal(0))) and not first_low.force(:signal(0))
-  expect not first_low.force(neither) and first_low.with_level(63, :low).force(neither)
-  expect first_low.force(:either(neither, :signal(63)))
-  expect not first_low.force(each(Guard.constant(true), :either(:signal(0), :negated(:signal(0)))))
+  expect first_low.are_forcing(:negated(:signal(0))) and not first_low.are_forcing(:signal(0))
+  expect not first_low.are_forcing(neither) and first_low.with_level(63, :low).are_forcing(neither)
+  expect first_low.are_forcing(:either(neither, :signal(63)))
+  expect not first_low.are_forcing(
+    each(Guard.constant(true), :either(:signal(0), :negated(:signal(0))))
+  )
 }

@@ -185,26 +185,28 @@ pub fn PowerTable.target(self, id: Id<Transition>) -> Id<State> {
   @targets.owner_of(id) else panic("every transition has a target")
 }
 
+// States are written in the order they were added, so they have only that one.
 pub fn PowerTable.states_in_order(self) -> List<Id<State>> {
   claim every state: Id<State> { result.has(state) == @states.has(state) }
 
   @states.by_id.ids().sorted_by(state => @states.at(state).rank)
 }
 
-pub fn PowerTable.transitions_in_order(self) -> List<Id<Transition>> {
+pub fn PowerTable.transitions_in_written_order(self) -> List<Id<Transition>> {
   claim every id: Id<Transition> { result.has(id) == @transitions.has(id) }
 
   @in_written_order(@transitions.ids())
 }
 
-// Each state's transitions are together.
+// Sorts them as the table's text has them: by their FROM states, and then as they were added.
 pub fn PowerTable.in_written_order(self, ids: [Id<Transition>]) -> List<Id<Transition>> {
   claim every id: Id<Transition> { result.has(id) == ids.has(id) }
 
   ids.sorted_by(id => (@states.at(@source(id)).rank, @transitions.at(id).rank))
 }
 
-pub fn PowerTable.in_order(self, ids: [Id<Transition>]) -> List<Id<Transition>> {
+// Sorts them oldest first, whichever states they leave.
+pub fn PowerTable.in_added_order(self, ids: [Id<Transition>]) -> List<Id<Transition>> {
   ids.sorted_by(id => @transitions.at(id).rank)
 }
 
@@ -276,7 +278,7 @@ fn PowerTable.set_hold(edit self, state: Id<State>, bit: Bit, level: Level?) {
       ways_out[at..].has(other) or @blocked.has(other) == @is_blocked(other)
     }
 
-    if holds.block(@transitions.at(id).guard) {
+    if holds.are_blocking(@transitions.at(id).guard) {
       @blocked.add(id)
     } else {
       _ = @blocked.swap_remove(id)
@@ -344,7 +346,7 @@ pub fn PowerTable.add_transition(
   }
 
   if @objection(from, guard) is some(refusal) { fail refusal }
-  is_blocked = @states.at(from).holds.block(guard)
+  is_blocked = @states.at(from).holds.are_blocking(guard)
   id = @transitions.add(Transition { guard, rank: @next_rank })
   if is_blocked { @blocked.add(id) }
   @sources.put(from, id)
@@ -367,7 +369,7 @@ pub fn PowerTable.narrow_transition(edit self, id: Id<Transition>, guard: Guard)
   claim every other: Id<Transition> { other == id or @agrees_on_transition(old self, other) }
   claim identical(self, PowerTable { ..old self, transitions: @transitions, blocked: @blocked })
 
-  if @states.at(@source(id)).holds.block(guard) { @blocked.add(id) }
+  if @states.at(@source(id)).holds.are_blocking(guard) { @blocked.add(id) }
   @transitions.at(id).guard = guard
 }
 

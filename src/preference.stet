@@ -115,7 +115,7 @@ pub fn add_preferred(
 fn rivals_of(power: PowerTable, from: Id<State>, guard: Guard) -> List<Id<Transition>> {
   claim every id: Id<Transition> { result.has(id) == is_rival(power, id, from, guard) }
 
-  power.in_order(power.sources.members_of(from))
+  power.in_added_order(power.sources.members_of(from))
     .filter(id => shared_word(power.transitions.at(id).guard, guard) is not none)
 }
 

@@ -54,7 +54,7 @@ fn entries_in_order(power: PowerTable) -> List<Entry> {
     entries.append(power.states.at(state).holds.bits().map(bit => Entry.hold(state, bit)))
   }
 
-  entries.append(power.transitions_in_order().map(id => Entry.transition(id)))
+  entries.append(power.transitions_in_written_order().map(id => Entry.transition(id)))
   entries
 }
 
@@ -119,7 +119,7 @@ pub fn transition(power: PowerTable, id: Id<Transition>) -> Text {
 
   from = power.states.name_of(power.source(id))
   to = power.states.name_of(power.target(id))
-  condition = guard_of(power, id)
+  condition = format_guard(power, id)
   proof word_is_one_token(from.bytes)
   proof word_is_one_token(to.bytes)
   proof word_is_one_token("true")
@@ -128,7 +128,7 @@ pub fn transition(power: PowerTable, id: Id<Transition>) -> Text {
   if condition == "true" { "{from} -> {to}" } else { "{from} -> {to} when {condition}" }
 }
 
-pub fn guard_of(power: PowerTable, id: Id<Transition>) -> Text {
+pub fn format_guard(power: PowerTable, id: Id<Transition>) -> Text {
   require power.transitions.has(id)
 
   guard_text.format(power.transitions.at(id).guard, power.signals)
