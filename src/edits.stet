@@ -4,8 +4,9 @@ import ./commands { Arrow, Declaration, Removal }
 import ./guard { Bit, Guard }
 import ./guard_grammar { means }
 import ./guard_text { signal_named }
-import ./power_table { PowerTable, Refusal, State, Transition, held_level, names_only }
+import ./power_table { PowerTable, Refusal, State, Transition, held_level }
 import ./preference { Preference, add_preferred, prefers }
+import ./signal_names { names_only }
 import ./syntax { Mistake, tokens_of }
 import ./table_grammar {
   Entry, adds, declares, describes, describes_one_table, has_no_byte_order_mark, is_arrow,

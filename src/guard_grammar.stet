@@ -3,7 +3,7 @@
 part proofs/guard_grammar
 
 import ./guard { Bit, Guard, is_high }
-import ./power_table { Signals, are_well_named }
+import ./signal_names { Signals, are_well_named }
 
 // True if the tokens are a guard that's true on just the words that this one is.
 pub spec fn means(tokens: [[u8]], guard: Guard, signals: Signals) -> Bool {

@@ -5,7 +5,7 @@ import ./guard { Bit, Guard }
 import ./guard_grammar {
   has_one_meaning, is_operand, is_product, is_sum, means, products_join, sums_join,
 }
-import ./power_table { Signals, are_well_named, find_signal, names_only }
+import ./signal_names { Signals, are_well_named, find_signal, names_only }
 import ./syntax {
   Mistake, is_name, is_plain, splits_around, splits_at, token_list, tokens_of, word_is_one_token,
   unexpected,

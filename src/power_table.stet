@@ -3,7 +3,8 @@
 import idmap { Groups, Id, IdMap, NamedIdMap }
 import ./guard { Bit, Guard, is_high }
 import ./holds { Holds, Level }
-import ./solver { can_be_true, find_word }
+import ./signal_names { Signals, are_well_named, find_signal, names_only }
+import ./solver { can_be_true, can_both_be_true, find_word, shared_word }
 import ./syntax { is_valid_name }
 
 pub type Kind = active | sleep | off
@@ -11,9 +12,6 @@ pub type Kind = active | sleep | off
 // `rank` keeps states and transitions in the order they were added, which an IdMap doesn't.
 pub data State { kind: Kind, rank: Int, holds: Holds }
 pub data Transition { guard: Guard, rank: Int }
-
-// The name of the signal on each bit that has one.
-pub type Signals = Map<Bit, Text>
 
 pub type States = NamedIdMap<Text, State>
 
@@ -94,24 +92,6 @@ pub spec fn PowerTable.is_blocked(self, id: Id<Transition>) -> Bool {
     and not state.holds.leave_open(transition.guard)
 }
 
-pub spec fn are_well_named(signals: Signals) -> Bool {
-  every bit: Bit {
-    if signals.get(bit) is some(name) {
-      is_valid_name(name) and every other: Bit { other == bit or signals.get(other) != name }
-    }
-  }
-}
-
-pub spec fn names_only(guard: Guard, signals: Signals) -> Bool {
-  every bit: Bit {
-    if guard.mentions(bit) { signals.has(bit) }
-  }
-}
-
-pub spec fn can_both_be_true(a: Guard, b: Guard) -> Bool {
-  any word: u64 { a.is_true_on(word) and b.is_true_on(word) }
-}
-
 // True if the state is in both tables with the same name, kind and rank, or is in neither.
 pub spec fn PowerTable.agrees_on_state(self, other: PowerTable, state: Id<State>) -> Bool {
   @states.has(state) == other.states.has(state)
@@ -154,19 +134,6 @@ pub spec fn PowerTable.agrees_on_transition(self, other: PowerTable, id: Id<Tran
 }
 
 pub fn PowerTable.new() -> PowerTable { PowerTable {} }
-
-pub fn find_signal(signals: Signals, name: Str) -> Bit? {
-  claim match result {
-    some(bit) => signals.get(bit) == name
-    none => every bit: Bit { signals.get(bit) != name }
-  }
-
-  for bit, declared in signals {
-    if declared == name { return bit }
-  }
-
-  none
-}
 
 // Returns none if the state doesn't hold that bit, or there's no such state.
 pub fn held_level(states: States, state: Id<State>, bit: Bit) -> Level? {
@@ -303,15 +270,6 @@ fn PowerTable.objection(self, from: Id<State>, guard: Guard) -> Refusal? {
   }
 
   none
-}
-
-pub fn shared_word(a: Guard, b: Guard) -> u64? {
-  claim match result {
-    some(word) => a.is_true_on(word) and b.is_true_on(word)
-    none => not can_both_be_true(a, b)
-  }
-
-  find_word(:both(a, b))
 }
 
 pub spec fn PowerTable.has_room_for(self, from: Id<State>, guard: Guard) -> Bool {

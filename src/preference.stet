@@ -2,10 +2,9 @@
 import idmap { Id }
 import ./guard { Guard }
 import ./guard_text { read_back }
-import ./power_table {
-  PowerTable, Refusal, State, Transition, can_both_be_true, names_only, shared_word,
-}
-import ./solver { can_be_true, find_word }
+import ./power_table { PowerTable, Refusal, State, Transition }
+import ./signal_names { names_only }
+import ./solver { can_be_true, can_both_be_true, find_word, shared_word }
 
 // `narrowed` is in written order.
 pub data Preference { added: Id<Transition>, narrowed: List<Id<Transition>> }

@@ -8,6 +8,10 @@ pub spec fn can_be_true(guard: Guard) -> Bool {
   any word: u64 { guard.is_true_on(word) }
 }
 
+pub spec fn can_both_be_true(a: Guard, b: Guard) -> Bool {
+  any word: u64 { a.is_true_on(word) and b.is_true_on(word) }
+}
+
 // Returns a word on which the guard is true, or none if there isn't one.
 pub fn find_word(guard: Guard) -> u64? {
   claim match result {
@@ -23,6 +27,16 @@ pub fn find_word(guard: Guard) -> u64? {
   word = try search_for_word(guard, conflicts_in_first_round)
   if not guard.evaluate(word) { panic("a word that meets every clause meets the guard") }
   word
+}
+
+// Returns a word on which both guards are true, or none if there isn't one.
+pub fn shared_word(a: Guard, b: Guard) -> u64? {
+  claim match result {
+    some(word) => a.is_true_on(word) and b.is_true_on(word)
+    none => not can_both_be_true(a, b)
+  }
+
+  find_word(:both(a, b))
 }
 
 // The bits that have to be high, and those that have to be low.
