@@ -8,9 +8,10 @@ import ./power_table { PowerTable, Refusal, State, Transition, held_level }
 import ./preference { Preference, add_preferred, prefers }
 import ./signal_names { names_only }
 import ./syntax { Mistake, tokens_of }
+import ./table_entry { Entry, adds }
 import ./table_grammar {
-  Entry, adds, declares, describes, describes_one_table, has_no_byte_order_mark, is_arrow,
-  is_same_table, line_is_read,
+  declares, describes, describes_one_table, has_no_byte_order_mark, is_arrow, is_same_table,
+  line_is_read,
 }
 import ./table_text
 

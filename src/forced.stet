@@ -1,7 +1,7 @@
 // Finds the transitions that holds force. That may be meant, so they're noted and not refused.
 import idmap { Id }
 import ./power_table { PowerTable, State, Transition }
-import ./table_grammar { Entry, adds, has_entry }
+import ./table_entry { Entry }
 
 pub spec fn is_forced(power: PowerTable, id: Id<Transition>) -> Bool {
   power.transitions.get(id) is some(transition)

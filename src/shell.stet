@@ -11,7 +11,8 @@ import ./forced { all_forced, forced_by, forced_in }
 import ./power_table { PowerTable, Transition }
 import ./preference { prefers }
 import ./syntax { Mistake, token_list, tokens_of }
-import ./table_grammar { Entry, adds, declares, is_arrow, is_declaration }
+import ./table_entry { Entry, adds }
+import ./table_grammar { declares, is_arrow, is_declaration }
 import ./table_text
 
 // How many stranded states or blocked transitions are named after a change. `check` names them all.

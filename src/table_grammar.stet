@@ -8,18 +8,7 @@ import ./guard_grammar { has_one_meaning, keeps_signals, meaning_is_kept, means 
 import ./holds { Level }
 import ./power_table { Kind, PowerTable, State, Transition, held_level }
 import ./syntax { is_plain, token_list }
-
-// Something in a table that has a line of its own.
-pub type Entry = signal(Bit) | state(Id<State>) | hold(Id<State>, Bit) | transition(Id<Transition>)
-
-pub spec fn has_entry(power: PowerTable, entry: Entry) -> Bool {
-  match entry {
-    :signal(bit) => power.signals.has(bit)
-    :state(state) => power.states.has(state)
-    :hold(state, bit) => held_level(power.states, state, bit) is not none
-    :transition(id) => power.transitions.has(id)
-  }
-}
+import ./table_entry { Entry, adds, has_entry }
 
 // True if the lines declare all that's in the table, and nothing else. It doesn't say in what
 // order, or that no line is repeated.
@@ -103,27 +92,6 @@ pub spec fn level_word(level: Level) -> [u8] {
     :low => "low"
     :high => "high"
   }
-}
-
-// True if the second table is the first with this one entry added.
-pub spec fn adds(before: PowerTable, after: PowerTable, added: Entry) -> Bool {
-  not has_entry(before, added)
-    and has_entry(after, added)
-    and (every bit: Bit {
-      added == :signal(bit) or after.signals.get(bit) == before.signals.get(bit)
-    })
-    and (every state: Id<State> {
-      added == :state(state) or after.agrees_on_state(before, state)
-    })
-    and (every state: Id<State> {
-      every bit: Bit {
-        added == :hold(state, bit)
-          or held_level(after.states, state, bit) == held_level(before.states, state, bit)
-      }
-    })
-    and every id: Id<Transition> {
-      added == :transition(id) or after.agrees_on_transition(before, id)
-    }
 }
 
 // True if the tables have the same signals on the same bits, the same states of the same kinds,

@@ -4,9 +4,9 @@ import ./guard { Bit, is_high }
 import ./guard_text
 import ./power_table { PowerTable, State, Transition, held_level }
 import ./syntax { is_plain, splits_around, splits_at, three_words, token_list, word_is_one_token }
+import ./table_entry { Entry, has_entry }
 import ./table_grammar {
-  Entry, declares, describes, has_entry, has_line_for, is_arrow, is_true_of, is_whole_lines,
-  kind_word, level_word,
+  declares, describes, has_line_for, is_arrow, is_true_of, is_whole_lines, kind_word, level_word,
 }
 
 // A blank line comes before the first state, the first hold and the first transition.
