@@ -7,8 +7,7 @@ import ./guard_grammar {
 }
 import ./signal_names { Signals, are_well_named, find_signal, names_only }
 import ./syntax {
-  Mistake, is_name, is_plain, splits_around, splits_at, token_list, tokens_of, word_is_one_token,
-  unexpected,
+  Mistake, is_name, is_plain, splits_around, splits_at, token_list, tokens_of, unexpected,
 }
 
 type Operator = conjunction | disjunction

@@ -1,7 +1,7 @@
 // Finds a signal word on which a guard is true. There are too many words to try, so a search
 // proposes a word or a chain of reasoning, and neither is taken on trust.
 import ./clauses { Clauses, Fact }
-import ./guard { Bit, Guard, is_high, with_bit }
+import ./guard { Guard, with_bit }
 import ./search { Search }
 
 pub spec fn can_be_true(guard: Guard) -> Bool {

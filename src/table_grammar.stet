@@ -7,7 +7,7 @@ import ./guard { Bit }
 import ./guard_grammar { has_one_meaning, keeps_signals, meaning_is_kept, means }
 import ./holds { Level }
 import ./power_table { Kind, PowerTable, State, Transition, held_level }
-import ./syntax { is_plain, token_list }
+import ./syntax { token_list }
 import ./table_entry { Entry, adds, has_entry }
 
 // True if the lines declare all that's in the table, and nothing else. It doesn't say in what
