@@ -98,9 +98,12 @@ fn Search.rule_out(edit self, fact: Fact, clauses: [Clause]) -> Size? {
   none
 }
 
+// The inferences to undo, latest first, and whether each part was involved in the conflict.
+pub data Explanation { inferences: List<Inference>, is_involved: List<Bool> }
+
 // Traces a broken clause back until it has just one fact that the latest guess led to, and none
-// that needs no guess. Returns the inferences to undo, latest first.
-pub fn Search.explain(edit self, broken: Size, clauses: [Clause]) -> List<Inference> {
+// that needs no guess.
+pub fn Search.explain(self, broken: Size, clauses: [Clause]) -> Explanation {
   var is_involved = List.filled(@settings.size, false), inferences = List<Inference>()
   var latest = @involve(clauses[broken], edit is_involved)
   for fact in reverse @trail {
@@ -120,9 +123,7 @@ pub fn Search.explain(edit self, broken: Size, clauses: [Clause]) -> List<Infere
     }
   }
 
-  @guesses =
-    @guesses.filter(part => is_involved[part]) + @guesses.filter(part => not is_involved[part])
-  inferences
+  Explanation { inferences, is_involved }
 }
 
 // Marks the clause's parts, and returns how many new ones were set since the latest guess.
@@ -133,6 +134,13 @@ fn Search.involve(self, clause: [Fact], edit is_involved: [Bool]) -> Int {
   }
 
   latest
+}
+
+// Moves a conflict's parts to the front of the guesses, so that the search stays where it's hard.
+// Call `learn` next, which starts again from the first guess.
+pub fn Search.guess_first(edit self, is_involved: [Bool]) {
+  @guesses =
+    @guesses.filter(part => is_involved[part]) + @guesses.filter(part => not is_involved[part])
 }
 
 // Takes in the clause that an explanation gave, and takes back guesses until it implies a fact.

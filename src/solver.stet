@@ -82,7 +82,9 @@ fn search_for_word(guard: Guard, first_round: Int) -> u64? {
     var search = Search.new(clauses.numbers.size, clauses.list)
     for _ in 0..conflicts_allowed {
       broken = search.next_conflict(clauses.list) else return word_of(search, clauses)
-      if not clauses.derive(broken, search.explain(broken, clauses.list)) { return none }
+      explanation = search.explain(broken, clauses.list)
+      if not clauses.derive(broken, explanation.inferences) { return none }
+      search.guess_first(explanation.is_involved)
       search.learn(clauses.list[clauses.list.size - 1])
     }
 
