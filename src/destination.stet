@@ -42,27 +42,37 @@ pub fn Destination.write(edit self, power: PowerTable, should_overwrite: Bool) {
   }
 
   :file(path, seen) = edit self else return io.write_stdout(table_text.format(power))
+  if not should_overwrite and has_comments(seen) { fail refusal_over_comments(path, seen) }
+
   body = table_text.format(power)
   proof comments_are_ignored(header.bytes, body.bytes, power)
   text = header + body
   {
-    if not should_overwrite and has_comments(seen) {
-      // Someone else's change is reported first, since an overwrite would lose that too.
-      if file_changes.snapshot(path).bytes != seen.bytes { fail io.error(path, :changed) }
-      fail Mistake { message: "not written, as the file has comments; overwrite drops them" }
-    }
-
     expected = if should_overwrite { file_changes.snapshot(path) } else { seen }
     expected.replace_if_unchanged(path, text)
   } catch io.Error(e) {
-    if e.reason is not :changed { fail Mistake { message: "not written: {e}" } }
-    fail Mistake {
-      message: "not written, as the file has changed since it was read; overwrite replaces it",
-    }
+    fail not_saved(e)
   }
 
   seen = Snapshot { bytes: copy text.bytes }
   io.print_error("written")
+}
+
+// Someone else's change is reported first, since an overwrite would lose that too.
+fn refusal_over_comments(path: Path, seen: Snapshot) -> Mistake {
+  now = file_changes.snapshot(path) catch e { return not_saved(e) }
+  if now.bytes != seen.bytes { return file_has_changed() }
+  Mistake { message: "not written, as the file has comments; overwrite drops them" }
+}
+
+fn not_saved(e: io.Error) -> Mistake {
+  if e.reason is :changed { file_has_changed() } else { Mistake { message: "not written: {e}" } }
+}
+
+fn file_has_changed() -> Mistake {
+  Mistake {
+    message: "not written, as the file has changed since it was read; overwrite replaces it",
+  }
 }
 
 // A file isn't opened if it has a `#` outside a comment, so any but the header's is a person's.
