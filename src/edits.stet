@@ -17,6 +17,9 @@ import ./table_text
 
 pub data BadLine { number: Int, message: Text }
 
+// What an accepted line did to the table, as `declare`, `prefer` or `remove` reports it.
+pub type Change = declared(Entry) | preferred(Preference) | removed(lines: List<Text>)
+
 // Returns what it added.
 pub fn declare(edit power: PowerTable, declaration: Declaration) -> Entry {
   proved require declaration.is_well_named()

@@ -313,14 +313,16 @@ pub fn PowerTable.add_transition(
   id
 }
 
-// Gives a transition a guard that's true on no new word, and so can't overlap another.
-pub fn PowerTable.narrow_transition(edit self, id: Id<Transition>, guard: Guard) {
+// Gives a transition a guard that's true on no new word, and so can't overlap another. Returns the
+// guard that it had.
+pub fn PowerTable.narrow_transition(edit self, id: Id<Transition>, guard: Guard) -> Guard {
   proved require @transitions.has(id), names_only(guard, @signals), can_be_true(guard)
   proved require every word: u64 {
     if guard.is_true_on(word) { @transitions.at(id).guard.is_true_on(word) }
   }
 
   claim @transitions.has(id) and @transitions.at(id).guard == guard
+  claim result == (old @transitions).at(id).guard
 
   // Nothing else changes.
   claim @transitions.at(id).rank == (old @transitions).at(id).rank
@@ -328,7 +330,7 @@ pub fn PowerTable.narrow_transition(edit self, id: Id<Transition>, guard: Guard)
   claim identical(self, PowerTable { ..old self, transitions: @transitions, blocked: @blocked })
 
   if @states.at(@source(id)).holds.are_blocking(guard) { @blocked.add(id) }
-  @transitions.at(id).guard = guard
+  replace(edit @transitions.at(id).guard, guard)
 }
 
 pub fn PowerTable.remove_signal(edit self, bit: Bit) {

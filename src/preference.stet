@@ -6,8 +6,11 @@ import ./power_table { PowerTable, Refusal, State, Transition }
 import ./signal_names { names_only }
 import ./solver { can_be_true, can_both_be_true, find_word, shared_word }
 
-// `narrowed` is in written order.
-pub data Preference { added: Id<Transition>, narrowed: List<Id<Transition>> }
+pub data Preference {
+  added: Id<Transition>,
+  narrowed: List<Id<Transition>>,             // in written order
+  former_guards: Map<Id<Transition>, Guard>,  // of those that were narrowed
+}
 
 // True if the second table is the first with this transition added, and its rivals narrowed.
 pub spec fn prefers(before: PowerTable, after: PowerTable, added: Id<Transition>) -> Bool {
@@ -89,6 +92,7 @@ pub fn add_preferred(
 
   // Any of these may be refused, so they're all worked out before the table changes.
   guards = narrowed.map(rival => narrowed_guard(power, rival, guard))
+  var former_guards = Map<Id<Transition>, Guard>()
   for at, rival in narrowed {
     invariant identical(power.signals, (old power).signals)
       and identical(power.states, (old power).states)
@@ -100,7 +104,7 @@ pub fn add_preferred(
       }
     }
 
-    power.narrow_transition(rival, guards[at])
+    former_guards[rival] = power.narrow_transition(rival, guards[at])
   }
 
   // Nothing overlaps the new transition now, so it can't be refused with the table half changed.
@@ -108,7 +112,7 @@ pub fn add_preferred(
     not can_both_be_true(power.transitions.at(rival).guard, guard)
   }
 
-  Preference { added: power.add_transition(from, to, guard), narrowed }
+  Preference { added: power.add_transition(from, to, guard), narrowed, former_guards }
 }
 
 fn rivals_of(power: PowerTable, from: Id<State>, guard: Guard) -> List<Id<Transition>> {

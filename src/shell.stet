@@ -6,8 +6,8 @@ import ./answers
 import ./checks { examine, is_finished }
 import ./commands
 import ./destination { Destination }
-import ./edits
-import ./forced { all_forced, forced_by, forced_in }
+import ./edits { Change }
+import ./forced { all_forced, forced_by }
 import ./power_table { PowerTable, Transition }
 import ./preference { prefers }
 import ./syntax { Mistake, token_list, tokens_of }
@@ -76,30 +76,11 @@ pub fn Shell.run(edit self, line: Str) {
   tokens = tokens_of(line)
   command = commands.parse(tokens) else return
   match command {
-    :declare(declaration) => {
-      added = edits.declare(edit @power, declaration)
-      if forced_by(@power, added) is some(id) { note_forced(@power, id) }
-      @note_change()
-    }
-    :prefer(arrow) => {
-      from = edits.state_named(@power, arrow.from)
-      already_forced = forced_in(@power, from)
-      for id in edits.prefer(edit @power, arrow).narrowed {
-        io.print_error("narrowed {table_text.transition(@power, id)}")
-      }
-
-      if forced_in(@power, from) is some(id) and already_forced != id { note_forced(@power, id) }
-      @note_change()
-    }
-    :remove(removal) => {
-      for removed in edits.remove(edit @power, removal) { io.print_error("removed {removed}") }
-      @note_change()
-    }
+    :declare(declaration) => @note_change(:declared(edits.declare(edit @power, declaration)))
+    :prefer(arrow) => @note_change(:preferred(edits.prefer(edit @power, arrow)))
+    :remove(removal) => @note_change(:removed(edits.remove(edit @power, removal)))
     :ask(question) => io.write_stdout(answers.answer(@power, question))
-    :check => {
-      for id in all_forced(@power) { note_forced(@power, id) }
-      io.write_stdout("{require_finished(@power)}\n")
-    }
+    :check => check(@power)
     :write(should_overwrite) => @write(should_overwrite)
     :quit => @wants_to_quit = true
   }
@@ -137,8 +118,17 @@ pub fn Shell.note_refusal(edit self, line: Str, refused: RefusedLine) {
 
 pub fn Shell.take_quit_request(edit self) -> Bool { replace(edit @wants_to_quit, false) }
 
-fn Shell.note_change(edit self) {
+fn Shell.note_change(edit self, change: Change) {
   @has_unwritten_changes = true
+  match change {
+    :declared(_) => {}
+    :preferred(preference) => for id in preference.narrowed {
+      io.print_error("narrowed {table_text.transition(@power, id)}")
+    }
+    :removed(lines) => for line in lines { io.print_error("removed {line}") }
+  }
+
+  if forced_by(@power, change) is some(id) { note_forced(@power, id) }
   @report_status()
 }
 
@@ -148,6 +138,11 @@ fn note_forced(power: PowerTable, id: Id<Transition>) {
 
 pub fn Shell.report_status(self) {
   io.print_error(examine(@power).summary(@power, names_in_a_remark))
+}
+
+fn check(power: PowerTable) {
+  for id in all_forced(power) { note_forced(power, id) }
+  io.write_stdout("{require_finished(power)}\n")
 }
 
 fn Shell.write(edit self, should_overwrite: Bool) {
