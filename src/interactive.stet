@@ -6,7 +6,7 @@ import terminal
 import extra/prompt
 import extra/term_ui { Validation }
 import ./completion { complete }
-import ./keyboard { Keyboard, Replay, TypedAhead, refuse_if_cut, typed_ahead }
+import ./keyboard { Keyboard, Replay, TypedAhead, reason_for, typed_ahead }
 import ./shell { Shell, rehearse }
 import ./syntax { Mistake, token_list }
 
@@ -72,12 +72,9 @@ fn validate(shell: Shell, entry: Str) -> Validation {
   var power = copy shell.power
   lines = entry.lines()
   for index, line in lines {
-    {
-      refuse_if_cut(line)
-      rehearse(edit power, line)
-    } catch mistake {
+    rehearse(edit power, line) catch mistake {
       place = if lines.size > 1 { "line {index + 1}: " } else { "" }
-      return :invalid("{place}{mistake.message}")
+      return :invalid("{place}{reason_for(line, mistake)}")
     }
   }
 
@@ -99,13 +96,10 @@ fn run_line(edit shell: Shell, line: Str, has_editor: Bool) {
       or token_list(line.bytes).first() is some("check" | "write" | "overwrite")
   }
 
-  {
-    refuse_if_cut(line)
-    shell.run(line)
-  } catch failure {
+  shell.run(line) catch failure {
     match failure {
       Mistake(mistake) => {
-        io.print_error("error: {mistake.message}")
+        io.print_error("error: {reason_for(line, mistake)}")
         if not has_editor { shell.note_refusal(line, :typed) }
       }
       io.Error(lost_output) => io.print_error("error: {lost_output}")

@@ -10,13 +10,14 @@ import ./syntax { Mistake }
 // Linux keeps one byte more than this, and drops the rest of the line.
 const max_line_bytes = 4094
 
-// This stands in for the start of a line that may have been cut, so what's left can't be a command.
+// This stands in for the start of a line that may have been cut. No command starts this way, so the
+// line is refused like any other that's wrong, whatever is left of it.
 const cut_mark = "<cut short>"
 
-pub fn refuse_if_cut(line: Str) {
-  if not line.starts_with(cut_mark) { return }
-  limit = "it's over {max_line_bytes.with_commas()} bytes"
-  fail Mistake { message: "the terminal may have cut this line short, as {limit}" }
+// Says why a line from the keyboard was refused. If it was cut, the mistake is only about the mark.
+pub fn reason_for(line: Str, mistake: Mistake) -> Text {
+  if not line.starts_with(cut_mark) { return mistake.message }
+  "the terminal may have cut this line short, as it's over {max_line_bytes.with_commas()} bytes"
 }
 
 // There's no screen at a terminal that the editor can't draw on, such as one with TERM=dumb.
