@@ -1,28 +1,16 @@
 // The shell at a terminal, with completion, history and a check of each line before it's entered.
 import io
-import screen_io { ScreenIo }
-import sockets
-import terminal
 import extra/prompt
 import extra/term_ui { Validation }
 import ./completion { complete }
-import ./keyboard { Keyboard, Replay, TypedAhead, reason_for, typed_ahead }
+import ./keyboard { Keyboard, reason_for, with_keyboard }
 import ./shell { Shell, rehearse }
 import ./syntax { Mistake, token_list }
-
-const entry_label = "power> "
 
 pub fn run(edit shell: Shell) {
   claim if succeeds and shell.has_unwritten_changes { last agrees_to_leave returned true }
 
-  // Ctrl-C is only a key while a line is being edited. At any other time it's a signal, for which
-  // `terminal.prompt` would end the program even if it's ignored further out. So there's one prompt
-  // for the whole session, and the signal is ignored inside it.
-  terminal.prompt(screen => {
-    sockets.ignore_signals([:int], () => converse(edit shell, Keyboard.new(screen)))
-  }) catch terminal.NoTerminal(_) {
-    sockets.ignore_signals([:int], () => converse(edit shell, Keyboard.new(none)))
-  }
+  with_keyboard(keyboard => converse(edit shell, keyboard))
 }
 
 fn converse(edit shell: Shell, take keyboard: Keyboard) {
@@ -38,12 +26,12 @@ fn converse(edit shell: Shell, take keyboard: Keyboard) {
   io.print_error("Type help for the commands. Tab completes names.")
   shell.report_status()
 
-  var input = prompt.Input.new(entry_label, [])
+  var input = prompt.Input.new("power> ", [])
   input.show_suggestions = true
   loop {
     match read_entry(edit keyboard, edit input, shell) {
       :text(entry) => {
-        run_entry(edit shell, entry, has_editor: keyboard.screen is not none)
+        run_entry(edit shell, entry, has_editor: keyboard is :editor(_))
         if shell.take_quit_request() and may_leave(edit keyboard, shell) { return }
       }
       :interrupted => {}
@@ -57,13 +45,11 @@ fn read_entry(
   edit input: prompt.Input,
   shell: Shell,
 ) -> prompt.LineResult {
-  screen = keyboard.screen else return keyboard.read_plain_line(entry_label)
-  with ScreenIo = screen, TypedAhead = typed_ahead(), ScreenIo = Replay {} {
-    input.read(
-      complete: before => complete(shell.power, before),
-      validate: (before, after) => validate(shell, "{before}{after}"),
-    )
-  }
+  keyboard.read_line(
+    edit input,
+    complete: before => complete(shell.power, before),
+    validate: (before, after) => validate(shell, "{before}{after}"),
+  )
 }
 
 // A line that would be refused stays in the editor, to be corrected. An entry has several lines if
@@ -129,7 +115,6 @@ fn agrees_to_leave(edit keyboard: Keyboard) -> Bool {
 }
 
 fn read_reply(edit keyboard: Keyboard, label: Str) -> prompt.LineResult {
-  screen = keyboard.screen else return keyboard.read_plain_line(label)
   var question = prompt.Input.new(label, [])
-  with ScreenIo = screen, TypedAhead = typed_ahead(), ScreenIo = Replay {} { question.read() }
+  keyboard.read_line(edit question)
 }
