@@ -5,7 +5,8 @@ import extra/term_ui { Validation }
 import ./completion { complete }
 import ./keyboard { Keyboard, reason_for, with_keyboard }
 import ./shell { Shell, rehearse }
-import ./syntax { Mistake, token_list }
+import ./syntax { Mistake }
+import ./write_stop { Origin, is_check_or_write }
 
 pub fn run(edit shell: Shell) {
   claim if succeeds and shell.has_unwritten_changes { last agrees_to_leave returned true }
@@ -31,7 +32,7 @@ fn converse(edit shell: Shell, take keyboard: Keyboard) {
   loop {
     match read_entry(edit keyboard, edit input, shell) {
       :text(entry) => {
-        run_entry(edit shell, entry, has_editor: keyboard is :editor(_))
+        run_entry(edit shell, entry, keyboard.origin())
         if shell.take_quit_request() and may_leave(edit keyboard, shell) { return }
       }
       :interrupted => {}
@@ -67,29 +68,25 @@ fn validate(shell: Shell, entry: Str) -> Validation {
   :valid
 }
 
-fn run_entry(edit shell: Shell, entry: Str, has_editor: Bool) {
+fn run_entry(edit shell: Shell, entry: Str, origin: Origin) {
   for line in entry.lines() {
-    run_line(edit shell, line, has_editor)
+    run_line(edit shell, line, origin)
     if shell.wants_to_quit { return }
   }
 }
 
-fn run_line(edit shell: Shell, line: Str, has_editor: Bool) {
+fn run_line(edit shell: Shell, line: Str, origin: Origin) {
   // Without the editor, nothing has tried a paste before it runs, so a refusal stops the next
   // write.
-  claim if not has_editor and (Shell.run failed Mistake) {
-    shell.refused_line is not none
-      or token_list(line.bytes).first() is some("check" | "write" | "overwrite")
+  claim if origin is :plain_terminal and (Shell.run failed Mistake) {
+    shell.write_stop is not none or is_check_or_write(line)
   }
 
-  shell.run(line) catch failure {
-    match failure {
-      Mistake(mistake) => {
-        io.print_error("error: {reason_for(line, mistake)}")
-        if not has_editor { shell.note_refusal(line, :typed) }
-      }
-      io.Error(lost_output) => io.print_error("error: {lost_output}")
-    }
+  shell.run(line, origin) catch failure {
+    io.print_error(match failure {
+      Mistake(mistake) => "error: {reason_for(line, mistake)}"
+      io.Error(lost_output) => "error: {lost_output}"
+    })
   }
 }
 

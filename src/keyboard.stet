@@ -8,6 +8,7 @@ import terminal { PromptIo }
 import extra/prompt { Input, LineResult }
 import extra/term_ui { Completions, Validation, always_valid, no_completions }
 import ./syntax { Mistake }
+import ./write_stop { Origin }
 
 // Linux keeps one byte more than this, and drops the rest of the line.
 const max_line_bytes = 4094
@@ -24,6 +25,13 @@ pub fn reason_for(line: Str, mistake: Mistake) -> Text {
 
 // A plain terminal is one that the editor can't draw on, such as one with TERM=dumb.
 pub type Keyboard = editor(screen: PromptIo) | plain_terminal(unread: List<u8>)
+
+pub fn Keyboard.origin(self) -> Origin {
+  match self {
+    :editor(_) => :editor
+    :plain_terminal(_) => :plain_terminal
+  }
+}
 
 // Runs a whole session at the terminal, which Ctrl-C doesn't end.
 pub fn with_keyboard<E>(session: fn(take Keyboard) fails E) {

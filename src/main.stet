@@ -7,7 +7,8 @@ import ./edits { BadLine }
 import ./interactive
 import ./power_table { PowerTable }
 import ./shell { Shell }
-import ./syntax { Mistake, token_list }
+import ./syntax { Mistake }
+import ./write_stop { is_check_or_write }
 
 // A shell for building a device's power-state table. Type help in it to see its commands.
 data Options {
@@ -33,13 +34,11 @@ fn run_piped_lines(edit shell: Shell) -> u8 {
 
   var input = io.stdin(), number = 0, exit_code: u8 = 0
   while not shell.wants_to_quit and input.read_line() is some(bytes) {
-    invariant shell.refused_line is some(:piped(_)) or only_checks_and_writes_failed()
+    invariant shell.write_stop is some(:every_write(_)) or only_checks_and_writes_failed()
 
     number += 1
-    line = bytes.utf8_lossy()
-    shell.run(line) catch Mistake(mistake) {
+    shell.run(bytes.utf8_lossy(), :pipe(number)) catch Mistake(mistake) {
       io.print_error("error: line {number}: {mistake.message}")
-      shell.note_refusal(line, :piped(number))
       exit_code = 1
     }
   }
@@ -49,9 +48,7 @@ fn run_piped_lines(edit shell: Shell) -> u8 {
 }
 
 spec fn only_checks_and_writes_failed() -> Bool {
-  every Shell.run(_, line) failed _ {
-    token_list(line.bytes).first() is some("check" | "write" | "overwrite")
-  }
+  every Shell.run(_, line, _) failed _ { is_check_or_write(line) }
 }
 
 fn run(edit shell: Shell) -> u8 {

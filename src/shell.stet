@@ -14,19 +14,17 @@ import ./syntax { Mistake, token_list, tokens_of }
 import ./table_entry { Entry, adds }
 import ./table_grammar { declares, is_arrow, is_declaration }
 import ./table_text
+import ./write_stop { Origin, WriteStop, is_check_or_write, stop_after_refusal }
 
 // How many stranded states or blocked transitions are named after a change. `check` names them all.
 const names_in_a_remark = 6
-
-// A piped line stops every later write. One that's typed without the line editor stops the next.
-pub type RefusedLine = piped(number: Int) | typed
 
 pub type Shell {
   pub readonly power: PowerTable,
   destination: Destination,
   pub readonly has_unwritten_changes: Bool = false,
   pub readonly wants_to_quit: Bool = false,
-  pub readonly refused_line: RefusedLine? = none,
+  pub readonly write_stop: WriteStop? = none,
 }
   // Every change counts as unwritten, and only a write that succeeded clears that.
   claim every method { @has_unwritten_changes or identical(@power, old @power) }
@@ -41,7 +39,7 @@ pub fn Shell.new(take power: PowerTable, take destination: Destination) -> Shell
 }
 
 // Fails with a Mistake if the line is refused, and with an io.Error if its output is lost.
-pub fn Shell.run(edit self, line: Str) {
+pub fn Shell.run(edit self, line: Str, origin: Origin) {
   claim if fails { identical(@power, old @power) }
 
   // A signal, state, hold or transition line adds what it says, and nothing else.
@@ -66,13 +64,32 @@ pub fn Shell.run(edit self, line: Str) {
   // Of the lines that pass their rehearsal, only a check or a write can still be refused.
   claim if fails Mistake and rehearsed(old @power, line) is not none { needs_finished_table(line) }
 
-  // Nothing is written while a refused line is noted, and only a refused write clears the note.
-  claim before Destination.write(_, _, _) { (old @refused_line) is none }
-  claim @refused_line == old @refused_line
-    or (fails
-      and old @refused_line == :typed
-      and token_list(line.bytes).first() is some("write" | "overwrite"))
+  // Nothing is written while there's a stop.
+  claim before Destination.write(_, _, _) { (old @write_stop) is none }
 
+  // A refused line stops writes as its origin says, unless it's a check or a write.
+  claim if fails Mistake and not is_check_or_write(line) {
+    match origin {
+      :pipe(_) => @write_stop is some(:every_write(_))
+      :plain_terminal => @write_stop is not none
+      :editor => @write_stop == old @write_stop
+    }
+  }
+
+  // Nothing else changes the stop, except that a refused write can use up one on the next write.
+  claim fails Mistake or @write_stop == old @write_stop
+  claim if old @write_stop is some(:every_write(_)) { @write_stop == old @write_stop }
+  claim if is_check_or_write(line) and @write_stop != old @write_stop {
+    token_list(line.bytes).first() is some("write" | "overwrite")
+  }
+
+  @dispatch(line) catch Mistake(mistake) {
+    @write_stop = stop_after_refusal(@write_stop, line, origin)
+    fail mistake
+  }
+}
+
+fn Shell.dispatch(edit self, line: Str) {
   tokens = tokens_of(line)
   command = commands.parse(tokens) else return
   match command {
@@ -109,13 +126,6 @@ fn needs_finished_table(line: Str) -> Bool {
   (commands.parse(tokens) catch _ { none }) is some(:check | :write(_))
 }
 
-// The rest of a script or a paste may rely on its refused line, and so mustn't be saved. Checks and
-// writes don't count, so that a script can try them before its table is finished.
-pub fn Shell.note_refusal(edit self, line: Str, refused: RefusedLine) {
-  if tokens_of(line).first() is some("check" | "write" | "overwrite") { return }
-  if @refused_line is not some(:piped(_)) { @refused_line = refused }
-}
-
 pub fn Shell.take_quit_request(edit self) -> Bool { replace(edit @wants_to_quit, false) }
 
 fn Shell.note_change(edit self, change: Change) {
@@ -146,15 +156,7 @@ fn check(power: PowerTable) {
 }
 
 fn Shell.write(edit self, should_overwrite: Bool) {
-  match @refused_line {
-    some(:piped(number)) => fail Mistake { message: "not written, as line {number} was refused" }
-    some(:typed) => {
-      @refused_line = none
-      fail Mistake { message: "not written, as a line was refused; repeat to write anyway" }
-    }
-    none => {}
-  }
-
+  if @write_stop is some(stop) { fail stop.refusal() }
   _ = require_finished(@power) catch mistake {
     fail Mistake { message: "not written, as the table is {mistake.message}" }
   }

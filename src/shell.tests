@@ -348,7 +348,7 @@ type Reply = printed(Text) | refused(Text)
 fn reply(edit shell: Shell, line: Str) -> Reply {
   Stdout.out.clear()
   Stderr.bytes.clear()
-  shell.run(line) catch Mistake(mistake) { return :refused(mistake.message) }
+  shell.run(line, :editor) catch Mistake(mistake) { return :refused(mistake.message) }
   :printed(Stdout.out.utf8_lossy())
 }
 
