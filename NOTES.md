@@ -79,7 +79,7 @@
 ### The terminal
 - Spaces around the answer to `Quit anyway?` are ignored.
 - Without the line editor there's no completion or history. Quitting still asks, on standard error.
-- Ctrl-C doesn't stop any command.
+- Ctrl-C drops the line that's being typed, and doesn't stop any command.
 - With the line editor, SIGTERM, SIGHUP and Ctrl-\\ give a running command up to five seconds to end.
 - In the editor, a line that may have been cut shows as `<cut short>` and whatever followed the cut,
   and stays there like any refused line. As the answer to `Quit anyway?`, such a line counts as no.

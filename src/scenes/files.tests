@@ -8,6 +8,52 @@ import ./helpers { all_well, header, lamp, laptop, press, screen, start_at_promp
 
 // ## Opening and saving
 
+test "the first table in README.md is written as shown" with scenarios {
+  script = """
+    signal lid_open 0
+    signal button 1
+    state S0 active
+    state S3 sleep
+    state S5 off
+    transition S0 -> S3 when !lid_open & !button
+    transition S0 -> S5 when button
+    transition S3 -> S0 when lid_open | button
+    write
+    """
+  remarks = """
+    unfinished: no active state; no off state
+    unfinished: no active state; no off state
+    unfinished: no off state
+    unfinished: no wake path from S3; no off state
+    unfinished: no wake path from S3; no path to off from S0, S3
+    unfinished: no wake path from S3; no path to off from S0, S3
+    unfinished: no wake path from S3; no path to off from S3
+    ok: every sleep state can wake, and every state can reach off
+    written
+
+    """
+  saved = """
+    # Written by power-table, which doesn't keep comments.
+
+    signal lid_open 0
+    signal button 1
+
+    state S0 active
+    state S3 sleep
+    state S5 off
+
+    transition S0 -> S3 when !lid_open & !button
+    transition S0 -> S5 when button
+    transition S3 -> S0 when lid_open | button
+
+    """
+
+  with_tool(() => {
+    expect run_command("laptop.power", input: script) == CommandResult { stderr: remarks }
+    expect read_file("laptop.power") == saved
+  })
+}
+
 test "a file is created, read back and written again" with scenarios {
   with_tool(() => {
     expect run_command("t", input: lamp + "write").exit_code == 0
